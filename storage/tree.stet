@@ -70,7 +70,7 @@ pub fn Tree.set(edit self, rank: Size, position: Position) {
   }
 }
 
-pub fn Tree.insert(edit self, rank: Size, position: Position) {
+fn Tree.insert(edit self, rank: Size, position: Position) {
   require rank <= @size()
 
   :branch(node) = edit self else {
@@ -86,6 +86,11 @@ pub fn Tree.insert(edit self, rank: Size, position: Position) {
   }
 
   @rebalance()
+}
+
+// Inserts an entry where its key belongs.
+pub fn Tree.add<K: Ordered>(edit self, keys: [K], position: Position) {
+  @insert(@search(keys, keys[position]).rank, position)
 }
 
 pub fn Tree.remove(edit self, rank: Size) -> Position {
