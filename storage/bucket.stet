@@ -32,6 +32,11 @@ pub fn Bucket.size(self) -> Size {
   }
 }
 
+// How many of its entries count as crowded, which is all of them or none.
+pub fn Bucket.crowded(self) -> Size {
+  if self is :tree(root) { root.size() } else { 0 }
+}
+
 pub fn Bucket.search<K: Ordered>(self, keys: [K], key: K, hash: u64) -> Search {
   match self {
     :flat(flat) => flat.search(keys, key, hash)
