@@ -1,0 +1,28 @@
+import sturdymap { SturdyMap, hash_bytes, hash_int, hash_text }
+
+test "a value can be stored, replaced, edited and removed" {
+  var stock = SturdyMap<Text, Int>.new(hash_text, 1)
+  expect stock.is_empty() and stock.get("tea") is none and stock.remove("tea") is none
+  expect stock.put("tea", 1) is none
+  expect stock.put("tea", 2) == 1
+  if edit stock.get("tea") is some(count) { count += 10 }
+  stock.get_or_insert("tea", 0) += 100
+  stock.get_or_insert("", 5) += 1
+  expect stock.keys() == ["tea", ""] and stock.values() == [112, 6]
+  expect stock.remove("tea") == 112
+  expect not stock.has("tea") and stock.has("") and not stock.is_empty()
+}
+
+unique type Ticket { number: Int }
+
+test "a value needn't be copyable" {
+  var tickets = SturdyMap<List<u8>, Ticket>.new(hash_bytes, 1)
+  _ = tickets.put([1, 2], Ticket { number: 12 })
+  expect tickets.remove([1, 2]) is some(ticket) and ticket.number == 12
+}
+
+test "the ready-made hashes depend on both the key and the seed" {
+  expect Set.of([hash_int(-1, 1), hash_int(1, 1), hash_int(1, 2)]).size == 3
+  expect Set.of([hash_text("a", 1), hash_text("b", 1), hash_text("b", 2)]).size == 3
+  expect Set.of([hash_bytes([], 1), hash_bytes([0], 1), hash_bytes([0], 2)]).size == 3
+}

@@ -1,0 +1,41 @@
+import sturdymap { SturdyMap }
+import ./hashes { Quality, hash_with }
+
+type SmallKey = Int where 0 <= it < 100
+
+// A run touches 24 keys in a row, so that a few steps are enough to call for every remedy.
+type Step =
+  | put(SmallKey, u8)
+  | count(SmallKey)
+  | remove(SmallKey)
+  | put_run(SmallKey)
+  | remove_run(SmallKey)
+
+test "it agrees with the built-in Map, whatever the hash" (
+  quality: Quality,
+  seed: u8,
+  steps: List<Step>,
+) {
+  var map = SturdyMap<Int, Int>.new(hash_with(_, _, quality), seed)
+  var model = Map<Int, Int>()
+  for step in steps {
+    match step {
+      :put(key, value) => expect map.put(key, value) == model.put(key, value)
+      :count(key) => {
+        map.get_or_insert(key, 0) += 1
+        model.get_or_insert(key, 0) += 1
+      }
+      :remove(key) => expect map.remove(key) == model.swap_remove(key)
+      :put_run(start) => for key in start..start + 24 {
+        expect map.put(key, key * start) == model.put(key, key * start)
+      }
+      :remove_run(start) => for key in start..start + 24 {
+        expect map.remove(key) == model.swap_remove(key)
+      }
+    }
+
+    expect map.size() == model.size
+    expect map.keys() == model.keys() and map.values() == model.values()
+    for key in 0..124 { expect map.get(key) == model.get(key) }
+  }
+}
