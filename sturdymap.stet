@@ -82,13 +82,14 @@ fn SturdyMap.add(edit self, take key: K, hash: u64, take value: V) {
 // one moves the keys even if the caller's function ignores it.
 fn SturdyMap.hash_of(self, key: K) -> u64 { splitmix.mix(@hash(key, @seed) ^ splitmix.mix(@seed)) }
 
-// Ready-made hash functions for `SturdyMap.new`. They all use SipHash-1-3.
-
+// Hashes text by SipHash-1-3, so that nobody can choose colliding keys without knowing the seed.
 pub fn hash_text(key: Text, seed: u64) -> u64 { siphash.siphash13(sip_key(seed), 0, key.bytes) }
 
+// Hashes bytes as `hash_text` does.
 pub fn hash_bytes(key: List<u8>, seed: u64) -> u64 { siphash.siphash13(sip_key(seed), 0, key) }
 
-pub fn hash_int(key: Int, seed: u64) -> u64 { siphash.siphash13(sip_key(seed), u64.wrap(key), []) }
+// An Int can be its own hash, since no two are alike and the map mixes in the seed.
+pub fn hash_int(key: Int, _seed: u64) -> u64 { u64.wrap(key) }
 
 fn sip_key(seed: u64) -> [u8; 16] {
   var key = [u8(0); 16]

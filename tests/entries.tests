@@ -21,8 +21,11 @@ test "a value needn't be copyable" {
   expect tickets.remove([1, 2]) is some(ticket) and ticket.number == 12
 }
 
-test "the ready-made hashes depend on both the key and the seed" {
-  expect Set.of([hash_int(-1, 1), hash_int(1, 1), hash_int(1, 2)]).size == 3
+test "the hashes of text and bytes depend on both the key and the seed" {
   expect Set.of([hash_text("a", 1), hash_text("b", 1), hash_text("b", 2)]).size == 3
   expect Set.of([hash_bytes([], 1), hash_bytes([0], 1), hash_bytes([0], 2)]).size == 3
+}
+
+test "no two Ints have the same hash" (a: Int, b: Int, seed: u64) {
+  expect (hash_int(a, seed) == hash_int(b, seed)) == (a == b)
 }
