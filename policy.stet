@@ -1,0 +1,51 @@
+// Works out why a table is crowded, and so which remedy it needs.
+
+// A table with more entries than this for each bucket is full.
+const max_load = 2
+
+pub type Remedy = grow | reseed | treeify
+
+// Why buckets are crowded.
+pub table Cause | remedy: Remedy {
+  // There are too many entries for the buckets.
+  full_table    | :grow
+  // So few entries are crowded that any hash and seed might do the same.
+  chance        | :treeify
+  // The table has room, and the hash function hasn't been shown to be at fault.
+  unlucky_seed  | :reseed
+  // New seeds have failed to help as often as the caller allows.
+  weak_hash     | :treeify
+  // Only a new seed could tell the last two apart, and the map has none that it may try.
+  undetermined  | :treeify
+}
+
+// How full and how crowded a table is. `crowded` counts the entries whose bucket holds more than 8.
+pub data Load { entries: Size, buckets: Size, crowded: Size }
+
+// What a map has left for reseeding.
+pub data Reseeding { spare_seeds: Size, failures: Size, max_failures: Size }
+
+pub fn Load.is_full(self) -> Bool { @entries > @buckets * max_load }
+
+// The most crowded entries that are put down to chance.
+//
+// A good hash crowds about one entry in 1,000 when the table is nearly full, so a large table
+// always has a few crowded buckets, and no seed would cure that. The fixed part covers a small
+// table, where one such bucket is a large share.
+fn Load.tolerance(self) -> Size { 16 + @entries / 16 }
+
+// Whether a reseed that left this load has helped. Asking for half the tolerance means that it
+// takes a number of edits in proportion to the map's size to provoke the next one.
+pub fn Load.is_well_spread(self) -> Bool { @crowded <= @tolerance() / 2 }
+
+// Returns none if there's nothing to remedy.
+pub fn diagnose(load: Load, reseeding: Reseeding) -> Cause? {
+  if load.is_full() { return :full_table }
+  if load.crowded == 0 { return none }
+  if load.crowded <= load.tolerance() { return :chance }
+  if reseeding.failures < reseeding.max_failures and reseeding.spare_seeds > 0 {
+    return :unlucky_seed
+  }
+
+  if reseeding.failures >= reseeding.max_failures > 0 { :weak_hash } else { :undetermined }
+}

@@ -1,0 +1,33 @@
+fn cause_in_128_buckets(
+  entries: Size,
+  crowded: Size,
+  spare_seeds: Size,
+  failures: Size,
+  max_failures: Size,
+) -> Cause? {
+  diagnose(
+    Load { entries, buckets: 128, crowded },
+    Reseeding { spare_seeds, failures, max_failures },
+  )
+}
+
+test cause_in_128_buckets {
+  0, 0, 1, 0, 3     => none
+  256, 0, 1, 0, 3   => none
+  257, 0, 1, 0, 3   => :full_table
+  257, 257, 1, 3, 3 => :full_table
+  160, 26, 1, 0, 3  => :chance
+  160, 26, 1, 3, 3  => :chance
+  160, 27, 1, 0, 3  => :unlucky_seed
+  256, 256, 1, 2, 3 => :unlucky_seed
+  160, 27, 1, 3, 3  => :weak_hash
+  160, 27, 0, 3, 3  => :weak_hash
+  160, 27, 1, 1, 1  => :weak_hash
+  160, 27, 0, 2, 3  => :undetermined
+  160, 27, 1, 0, 0  => :undetermined
+}
+
+test "a reseed has helped only if it leaves half the tolerated crowding" {
+  expect Load { entries: 160, buckets: 128, crowded: 13 }.is_well_spread()
+  expect not Load { entries: 160, buckets: 128, crowded: 14 }.is_well_spread()
+}
