@@ -4,23 +4,34 @@ pub module
 
 import siphash
 import splitmix
+import ./policy { diagnose }
+import ./seeds { Seeds }
+import ./storage/bucket { flat_capacity }
 import ./storage/key_index { KeyIndex }
 
-// A table with more entries than this for each bucket is full.
-const max_load = 2
+pub type Load = policy.Load
+pub type RepeatedSeed = seeds.RepeatedSeed
 
 // `Key` rules out floats, since a NaN has no place in the order that a tree needs.
 pub type SturdyMap<K: Key + Ordered + Owned, V: Owned> {
   index: KeyIndex<K>,
   values: List<V>,
   hash: fn(K, u64) -> u64,
-  seed: u64,
+  seeds: Seeds,
 }
 
-// Makes an empty map that hashes its keys by `hash(key, seed)`.
-pub fn SturdyMap.new(take hash: fn(K, u64) -> u64, seed: u64) -> SturdyMap<K, V> {
-  SturdyMap { index: KeyIndex.new(), values: [], hash, seed }
+// Makes an empty map that hashes its keys by `hash(key, seed)`. Seeds should be random and secret.
+// Once `max_failed_reseeds` new seeds have failed to spread the keys, the map never tries another.
+pub fn SturdyMap.new(
+  take hash: fn(K, u64) -> u64,
+  seed: u64,
+  max_failed_reseeds: Size = 3,
+) -> SturdyMap<K, V> {
+  SturdyMap { index: KeyIndex.new(), values: [], hash, seeds: Seeds.new(seed, max_failed_reseeds) }
 }
+
+// Gives the map a spare seed. Each reseed uses one up, and a map that has none can only use trees.
+pub fn SturdyMap.add_seed(edit self, seed: u64) fails RepeatedSeed { @seeds.add(seed) }
 
 pub fn SturdyMap.size(self) -> Size { @values.size }
 
@@ -75,12 +86,31 @@ pub fn SturdyMap.remove(edit self, key: K) -> V? {
 fn SturdyMap.add(edit self, take key: K, hash: u64, take value: V) {
   @index.push(key, hash)
   @values.push(value)
-  if @size() > @index.buckets.size * max_load { @index.grow() }
+  if @load().is_full() { @index.grow() }
+  if @index.bucket_size(hash) > flat_capacity { @treat_crowding() }
 }
 
-// Mixing spreads hashes that differ in only a few bits. The seed goes in as well, so that a new
-// one moves the keys even if the caller's function ignores it.
-fn SturdyMap.hash_of(self, key: K) -> u64 { splitmix.mix(@hash(key, @seed) ^ splitmix.mix(@seed)) }
+// A crowded bucket has already made itself a tree, so only a reseed is left to do.
+fn SturdyMap.treat_crowding(edit self) {
+  if diagnose(@load(), @seeds.reseeding()) == :unlucky_seed { @reseed() }
+}
+
+// A seed that doesn't help is still kept, since the old one may be known to an attacker.
+fn SturdyMap.reseed(edit self) {
+  @seeds.advance()
+  @index.rehash(@index.keys.map(key => @hash_of(key)))
+  if not @load().is_well_spread() { @seeds.count_failure() }
+}
+
+fn SturdyMap.load(self) -> Load {
+  Load { entries: @size(), buckets: @index.buckets.size, crowded: @index.crowded }
+}
+
+fn SturdyMap.hash_of(self, key: K) -> u64 { mixed(@hash(key, @seeds.current), @seeds.current) }
+
+// Spreads hashes that differ in only a few bits. The seed goes in as well, so that a new one moves
+// the keys even if the caller's function ignores it.
+fn mixed(hash: u64, seed: u64) -> u64 { splitmix.mix(hash ^ splitmix.mix(seed)) }
 
 // Hashes text by SipHash-1-3, so that nobody can choose colliding keys without knowing the seed.
 pub fn hash_text(key: Text, seed: u64) -> u64 { siphash.siphash13(sip_key(seed), 0, key.bytes) }

@@ -1,4 +1,4 @@
-import sturdymap { SturdyMap }
+import sturdymap { RepeatedSeed, SturdyMap }
 import ./hashes { Quality, hash_with }
 
 type SmallKey = Int where 0 <= it < 100
@@ -10,6 +10,7 @@ type Step =
   | remove(SmallKey)
   | put_run(SmallKey)
   | remove_run(SmallKey)
+  | add_seed(u8)
 
 test "it agrees with the built-in Map, whatever the hash" (
   quality: Quality,
@@ -17,7 +18,7 @@ test "it agrees with the built-in Map, whatever the hash" (
   steps: List<Step>,
 ) {
   var map = SturdyMap<Int, Int>.new(hash_with(_, _, quality), seed)
-  var model = Map<Int, Int>()
+  var model = Map<Int, Int>(), seeds = Set.of([seed])
   for step in steps {
     match step {
       :put(key, value) => expect map.put(key, value) == model.put(key, value)
@@ -31,6 +32,12 @@ test "it agrees with the built-in Map, whatever the hash" (
       }
       :remove_run(start) => for key in start..start + 24 {
         expect map.remove(key) == model.swap_remove(key)
+      }
+      :add_seed(spare) => if seeds.has(spare) {
+        expect map.add_seed(spare) fails RepeatedSeed {}
+      } else {
+        map.add_seed(spare)
+        seeds.add(spare)
       }
     }
 
