@@ -4,12 +4,20 @@ pub module
 
 import siphash
 import splitmix
+import ./health
+import ./history { History }
 import ./policy { diagnose }
 import ./seeds { Seeds }
 import ./storage/bucket { flat_capacity }
 import ./storage/key_index { KeyIndex }
 
+pub type Health = health.Health
+pub type Decision = history.Decision
+pub type Outcome = history.Outcome
+pub type Cause = policy.Cause
+pub type Remedy = policy.Remedy
 pub type Load = policy.Load
+pub type Reseeding = policy.Reseeding
 pub type RepeatedSeed = seeds.RepeatedSeed
 
 // `Key` rules out floats, since a NaN has no place in the order that a tree needs.
@@ -18,6 +26,7 @@ pub type SturdyMap<K: Key + Ordered + Owned, V: Owned> {
   values: List<V>,
   hash: fn(K, u64) -> u64,
   seeds: Seeds,
+  history: History,
 }
 
 // Makes an empty map that hashes its keys by `hash(key, seed)`. Seeds should be random and secret.
@@ -27,7 +36,13 @@ pub fn SturdyMap.new(
   seed: u64,
   max_failed_reseeds: Size = 3,
 ) -> SturdyMap<K, V> {
-  SturdyMap { index: KeyIndex.new(), values: [], hash, seeds: Seeds.new(seed, max_failed_reseeds) }
+  SturdyMap {
+    index: KeyIndex.new(),
+    values: [],
+    hash,
+    seeds: Seeds.new(seed, max_failed_reseeds),
+    history: History.new(),
+  }
 }
 
 // Gives the map a spare seed. Each reseed uses one up, and a map that has none can only use trees.
@@ -83,28 +98,57 @@ pub fn SturdyMap.remove(edit self, key: K) -> V? {
   @values.swap_remove(position)
 }
 
+// How full and how crowded the table is. This takes constant time.
+pub fn SturdyMap.load(self) -> Load {
+  Load { entries: @size(), buckets: @index.buckets.size, crowded: @index.crowded }
+}
+
+// The spare seeds that are left, and the reseeds that have failed. This takes constant time.
+pub fn SturdyMap.reseeding(self) -> Reseeding { @seeds.reseeding() }
+
+// Reports the map's state, and each remedy with the reason for it. This visits every bucket.
+pub fn SturdyMap.health(self) -> Health {
+  Health {
+    load: @load(),
+    trees: @index.buckets.count(each => each is :tree(_)),
+    max_comparisons: @index.max_comparisons(),
+    reseeding: @reseeding(),
+    diagnosis: @diagnosis(),
+    decisions: @history.decisions,
+  }
+}
+
+// Adds a new key, and then applies at most one remedy.
 fn SturdyMap.add(edit self, take key: K, hash: u64, take value: V) {
   @index.push(key, hash)
   @values.push(value)
-  if @load().is_full() { @index.grow() }
-  if @index.bucket_size(hash) > flat_capacity { @treat_crowding() }
+  cause = @diagnosis() else return
+  load = @load()
+  match cause.remedy {
+    :grow => @history.record(Decision { cause, load, outcome: @grow() })
+    :reseed => @history.record(Decision { cause, load, outcome: @reseed() })
+    // A bucket makes itself a tree as it overflows, so that no diagnosis can leave a lookup slow.
+    :treeify => if @index.bucket_size(hash) == flat_capacity + 1 {
+      @history.record_tree(cause, load)
+    }
+  }
 }
 
-// A crowded bucket has already made itself a tree, so only a reseed is left to do.
-fn SturdyMap.treat_crowding(edit self) {
-  if diagnose(@load(), @seeds.reseeding()) == :unlucky_seed { @reseed() }
+fn SturdyMap.grow(edit self) -> Outcome {
+  @index.grow()
+  :grew(@load())
 }
 
 // A seed that doesn't help is still kept, since the old one may be known to an attacker.
-fn SturdyMap.reseed(edit self) {
+fn SturdyMap.reseed(edit self) -> Outcome {
   @seeds.advance()
   @index.rehash(@index.keys.map(key => @hash_of(key)))
-  if not @load().is_well_spread() { @seeds.count_failure() }
+  helped = @load().is_well_spread()
+  if not helped { @seeds.count_failure() }
+  :reseeded(@load(), helped)
 }
 
-fn SturdyMap.load(self) -> Load {
-  Load { entries: @size(), buckets: @index.buckets.size, crowded: @index.crowded }
-}
+fn SturdyMap.diagnosis(self) -> Cause? { diagnose(@load(), @reseeding()) }
 
 fn SturdyMap.hash_of(self, key: K) -> u64 { mixed(@hash(key, @seeds.current), @seeds.current) }
 

@@ -37,6 +37,13 @@ pub fn Bucket.crowded(self) -> Size {
   if self is :tree(root) { root.size() } else { 0 }
 }
 
+pub fn Bucket.max_comparisons(self) -> Size {
+  match self {
+    :flat(flat) => flat.size
+    :tree(root) => root.height() + 1
+  }
+}
+
 pub fn Bucket.search<K: Ordered>(self, keys: [K], key: K, hash: u64) -> Search {
   match self {
     :flat(flat) => flat.search(keys, key, hash)

@@ -28,6 +28,13 @@ pub fn KeyIndex.search(self, key: K, hash: u64) -> Search {
 // The number of entries in the bucket that a hash leads to.
 pub fn KeyIndex.bucket_size(self, hash: u64) -> Size { @buckets[@home(hash)].size() }
 
+// An upper bound on the comparisons of any search.
+pub fn KeyIndex.max_comparisons(self) -> Size {
+  var most: Size = 0
+  for bucket in @buckets { most = max(most, bucket.max_comparisons()) }
+  most
+}
+
 // Adds a key that isn't here yet, at the end of the list.
 pub fn KeyIndex.push(edit self, take key: K, hash: u64) {
   position = Position.of(@keys.size) else panic("a map can't hold more than 2^32 entries")

@@ -1,5 +1,5 @@
-// Hash functions for tests, from good to hopeless.
-import sturdymap
+// Hash functions for tests, from good to hopeless, and maps that use them.
+import sturdymap { SturdyMap }
 
 pub fn constant_hash(_key: Int, _seed: u64) -> u64 { 7 }
 
@@ -20,4 +20,17 @@ pub fn hash_with(key: Int, seed: u64, quality: Quality) -> u64 {
     :coarse => coarse_hash(key, seed)
     :constant => constant_hash(key, seed)
   }
+}
+
+// A map of the keys 0..count. It starts with the first seed, and has the others as spares.
+pub fn filled_map(
+  quality: Quality,
+  seeds: [u64],
+  count: Int,
+  max_failed_reseeds: Size = 3,
+) -> SturdyMap<Int, Int> {
+  var map = SturdyMap<Int, Int>.new(hash_with(_, _, quality), seeds[0], max_failed_reseeds)
+  for seed in seeds[1..] { map.add_seed(seed) }
+  for key in 0..count { _ = map.put(key, -key) }
+  map
 }

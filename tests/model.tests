@@ -43,6 +43,10 @@ test "it agrees with the built-in Map, whatever the hash" (
 
     expect map.size() == model.size
     expect map.keys() == model.keys() and map.values() == model.values()
-    for key in 0..124 { expect map.get(key) == model.get(key) }
+    health = map.health()
+    for key in 0..124 {
+      expect map.get(key) == model.get(key)
+      expect map.comparisons(key) <= health.max_comparisons
+    }
   }
 }

@@ -1,0 +1,30 @@
+// The record of each remedy that a map has applied, and why.
+
+import ./policy { Cause, Load }
+
+// A remedy, and what came of it. Growing and reseeding rebuild every bucket, and make trees of
+// those that are still crowded afterward.
+pub type Outcome = grew(after: Load) | reseeded(after: Load, helped: Bool) | treeified(times: Size)
+
+// `load` is what the map measured when it chose. For trees, that's the latest time.
+pub data Decision { cause: Cause, load: Load, outcome: Outcome }
+
+pub type History { pub readonly decisions: List<Decision> }
+
+pub fn History.new() -> History { History { decisions: [] } }
+
+pub fn History.record(edit self, decision: Decision) { @decisions.push(decision) }
+
+// An attacker can have a bucket made into a tree over and over. So between two rebuilds, the trees
+// for one cause share a decision, or the history could be made to fill memory.
+pub fn History.record_tree(edit self, cause: Cause, load: Load) {
+  for edit decision in reverse @decisions {
+    :treeified(times) = decision.outcome else break
+    if decision.cause == cause {
+      decision = Decision { cause, load, outcome: :treeified(times + 1) }
+      return
+    }
+  }
+
+  @record(Decision { cause, load, outcome: :treeified(1) })
+}
