@@ -14,3 +14,19 @@ pub data Health {
   // The remedies so far, oldest first.
   decisions: List<Decision>,
 }
+
+pub Health is Shown {
+  fn text(self) -> Text {
+    comparisons = @max_comparisons.with_noun("comparison", "comparisons")
+    Reseeding { spare_seeds, failures, max_failures } = @reseeding
+    var lines: List<Text> = [
+      "Load: {@load}",
+      "Lookups: at most {comparisons}, with {@trees.with_noun("tree", "trees")}",
+      "Seeds: {spare_seeds} spare, and {failures} of {max_failures} allowed failures used",
+      "Diagnosis: {@diagnosis?.explanation() else "no bucket is crowded"}",
+    ]
+
+    for decision in @decisions { lines.push("- {decision}") }
+    lines.join("\n")
+  }
+}

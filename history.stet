@@ -9,6 +9,23 @@ pub type Outcome = grew(after: Load) | reseeded(after: Load, helped: Bool) | tre
 // `load` is what the map measured when it chose. For trees, that's the latest time.
 pub data Decision { cause: Cause, load: Load, outcome: Outcome }
 
+pub Decision is Shown {
+  fn text(self) -> Text {
+    action: Text = match @outcome {
+      :grew(after) =>
+        "Grew to {after.buckets.with_commas()} buckets ({after.crowded.with_commas()} left crowded)"
+      :reseeded(after, true) =>
+        "Reseeded, which helped ({after.crowded.with_commas()} left crowded)"
+      :reseeded(after, false) =>
+        "Reseeded, which didn't help ({after.crowded.with_commas()} left crowded)"
+      :treeified(1) => "Made a tree"
+      :treeified(times) => "Made a tree (the latest of {times.with_commas()})"
+    }
+
+    "At {@load}: {@cause.explanation()}. {action}."
+  }
+}
+
 pub type History { pub readonly decisions: List<Decision> }
 
 pub fn History.new() -> History { History { decisions: [] } }

@@ -19,8 +19,26 @@ pub table Cause | remedy: Remedy {
   undetermined  | :treeify
 }
 
+// The cause in words, as the health report gives it.
+pub fn Cause.explanation(self) -> Str {
+  match self {
+    :full_table => "the table is full"
+    :chance => "so little crowding may be chance"
+    :unlucky_seed => "the table has room, so the seed is suspect"
+    :weak_hash => "new seeds didn't help, so the hash function is weak"
+    :undetermined => "the seed or the hash function is at fault, and no other seed can be tried"
+  }
+}
+
 // How full and how crowded a table is. `crowded` counts the entries whose bucket holds more than 8.
 pub data Load { entries: Size, buckets: Size, crowded: Size }
+
+pub Load is Shown {
+  fn text(self) -> Text {
+    entries = @entries.with_noun("entry", "entries")
+    "{entries} in {@buckets.with_commas()} buckets, {@crowded.with_commas()} crowded"
+  }
+}
 
 // What a map has left for reseeding.
 pub data Reseeding { spare_seeds: Size, failures: Size, max_failures: Size }

@@ -1,0 +1,35 @@
+import ./hashes { filled_map }
+
+test "an empty map has nothing to explain" {
+  expect "{filled_map(:good, [1], 0).health()}" == """
+    Load: 0 entries in 4 buckets, 0 crowded
+    Lookups: at most 0 comparisons, with 0 trees
+    Seeds: 0 spare, and 0 of 3 allowed failures used
+    Diagnosis: no bucket is crowded
+    """
+}
+
+test "the report explains each choice, and is the same whatever the seeds are" (seed: u64) {
+  map = filled_map(:constant, [seed, seed ^ 1, seed ^ 2], 20, max_failed_reseeds: 1)
+  expect "{map.health()}" == """
+    Load: 20 entries in 16 buckets, 20 crowded
+    Lookups: at most 6 comparisons, with 1 tree
+    Seeds: 1 spare, and 1 of 1 allowed failures used
+    Diagnosis: new seeds didn't help, so the hash function is weak
+    - At 9 entries in 4 buckets, 9 crowded: the table is full. Grew to 8 buckets (9 left crowded).
+    - At 17 entries in 8 buckets, 17 crowded: the table is full. Grew to 16 buckets (17 left crowded).
+    - At 18 entries in 16 buckets, 18 crowded: the table has room, so the seed is suspect. Reseeded, which didn't help (18 left crowded).
+    """
+}
+
+test "trees that have different causes are explained apart" {
+  // The table is grown and emptied first, so that no rebuild comes between the three trees.
+  var map = filled_map(:coarse, [1], 100)
+  for key in 0..100 { _ = map.remove(key) }
+  for key in 0..27 { _ = map.put(key, key) }
+  expect map.health().trees == 3
+  expect map.health().decisions.last_items(2).map(decision => "{decision}").join("\n") == """
+    At 25 entries in 64 buckets, 9 crowded: so little crowding may be chance. Made a tree.
+    At 27 entries in 64 buckets, 27 crowded: the seed or the hash function is at fault, and no other seed can be tried. Made a tree (the latest of 2).
+    """
+}
