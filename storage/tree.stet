@@ -23,10 +23,26 @@ pub fn Tree.height(self) -> Size {
 
 // Makes one comparison on each level, and tests for equality only once, at the bottom.
 pub fn Tree.search<K: Ordered>(self, keys: [K], key: K) -> Search {
+  proved require @is_balanced() and are_in_order(keys, @positions())
+  claim result.rank <= @size()
+  claim every rank, position in @positions() { (keys[position] < key) == (rank < result.rank) }
+  claim result.is_right(@positions(), keys, key)
+  claim result.comparisons <= @height() + 1
+
   var rest: read Tree = self
   var rank: Size = 0, comparisons: Size = 0
   var candidate: Position? = none
   while rest is :branch(node) {
+    spec end = rank + rest.size()
+
+    invariant rest.is_balanced() and comparisons + rest.height() <= @height()
+    invariant end <= @size() and rest.positions() == @positions()[rank..end]
+    invariant every at in 0..rank { keys[@positions()[at]] < key }
+    invariant every at in end..@size() { not (keys[@positions()[at]] < key) }
+    invariant candidate == @positions().get(end)
+    decreases rest.height()
+
+    prove @positions()[rank + node.left.size()] == node.position
     comparisons += 1
     if keys[node.position] < key {
       rank += node.left.size() + 1
@@ -44,6 +60,8 @@ pub fn Tree.search<K: Ordered>(self, keys: [K], key: K) -> Search {
 
 pub fn Tree.at(self, rank: Size) -> Position {
   require rank < @size()
+  proved require @is_balanced()
+  claim result == @positions()[rank]
 
   :branch(node) = self else never
   before = node.left.size()
@@ -58,6 +76,9 @@ pub fn Tree.at(self, rank: Size) -> Position {
 
 pub fn Tree.set(edit self, rank: Size, position: Position) {
   require rank < @size()
+  proved require @is_balanced()
+  claim @is_balanced() and @height() == old @height()
+  claim @positions() == (old @positions()).with_item_at(rank, position)
 
   :branch(node) = edit self else never
   before = node.left.size()
@@ -72,6 +93,9 @@ pub fn Tree.set(edit self, rank: Size, position: Position) {
 
 fn Tree.insert(edit self, rank: Size, position: Position) {
   require rank <= @size()
+  proved require @is_balanced()
+  claim @is_balanced() and 0 <= @height() - old @height() <= 1
+  claim @positions() == (old @positions())[..rank] + [position] + (old @positions())[rank..]
 
   :branch(node) = edit self else {
     self = :branch(Box.of(Node { left: :leaf, position, right: :leaf, height: 1, size: 1 }))
@@ -90,11 +114,19 @@ fn Tree.insert(edit self, rank: Size, position: Position) {
 
 // Inserts an entry where its key belongs.
 pub fn Tree.add<K: Ordered>(edit self, keys: [K], position: Position) {
+  proved require @is_balanced() and are_in_order(keys, @positions())
+  proved require is_new_key(keys, @positions(), position)
+  claim @is_balanced() and are_in_order(keys, @positions())
+  claim has_gained(old @positions(), @positions(), position)
+
   @insert(@search(keys, keys[position]).rank, position)
 }
 
 pub fn Tree.remove(edit self, rank: Size) -> Position {
   require rank < @size()
+  proved require @is_balanced()
+  claim @is_balanced() and 0 <= old @height() - @height() <= 1
+  claim result == (old @positions())[rank] and @positions() == (old @positions()).without(rank)
 
   :branch(node) = edit self else never
   before = node.left.size()
@@ -119,6 +151,13 @@ pub fn Tree.remove(edit self, rank: Size) -> Position {
 
 // Repairs the root after one of its subtrees has gained or lost an entry.
 fn Tree.rebalance(edit self) {
+  proved require self is :branch(root) and root.has_balanced_sides() and -2 <= root.lean() <= 2
+  claim @is_balanced() and @positions() == old @positions()
+  claim if old self is :branch(root) {
+    spec taller = max(root.left.height(), root.right.height())
+    @height() == taller + 1 or (@height() == taller and root.lean().abs() == 2)
+  }
+
   :branch(node) = edit self else return
   if node.lean() > 1 {
     if node.right is :branch(right) and right.lean() < 0 { node.right.rotate_right() }
@@ -159,4 +198,64 @@ fn Node.lean(self) -> Int { @right.height() - @left.height() }
 fn Node.recount(edit self) {
   @height = max(@left.height(), @right.height()) + 1
   @size = @left.size() + 1 + @right.size()
+}
+
+// The claims above are written in terms of these definitions.
+
+// The entries, in order of rank.
+pub spec fn Tree.positions(self) -> [Position] {
+  :branch(node) = self else return []
+  node.left.positions() + [node.position] + node.right.positions()
+}
+
+// Every node has the right height and size, and its sides differ in height by at most one.
+pub spec fn Tree.is_balanced(self) -> Bool {
+  claim if result { @positions().size == @size() }
+
+  :branch(node) = self else return true
+  node.left.is_balanced()
+    and node.right.is_balanced()
+    and -1 <= node.lean() <= 1
+    and node.height == max(node.left.height(), node.right.height()) + 1
+    and node.size == node.left.size() + 1 + node.right.size()
+}
+
+spec fn Node.has_balanced_sides(self) -> Bool { @left.is_balanced() and @right.is_balanced() }
+
+pub spec fn are_in_order<K: Ordered>(keys: [K], positions: [Position]) -> Bool {
+  (every position in positions { position < keys.size }) and every j in 0..positions.size {
+    every i in 0..j { keys[positions[i]] < keys[positions[j]] }
+  }
+}
+
+// None of these positions has the same key as `position`.
+pub spec fn is_new_key<K: Ordered>(keys: [K], positions: [Position], position: Position) -> Bool {
+  position < keys.size and lacks_key(keys, positions, keys[position])
+}
+
+pub spec fn lacks_key<K: Ordered>(keys: [K], positions: [Position], key: K) -> Bool {
+  every position in positions { position < keys.size and keys[position] != key }
+}
+
+// `after` has all that `before` has, and `position`, in any order.
+pub spec fn has_gained(before: [Position], after: [Position], position: Position) -> Bool {
+  after.size == before.size + 1
+    and every other: Position { after.has(other) == (other == position or before.has(other)) }
+}
+
+// The search found the key if it's at one of these positions, and nothing otherwise.
+pub spec fn Search.is_right<K: Ordered>(self, positions: [Position], keys: [K], key: K) -> Bool {
+  position = @position else return lacks_key(keys, positions, key)
+  positions.get(@rank) == position and position < keys.size and keys[position] == key
+}
+
+// A balanced tree's height is logarithmic in its size.
+pub proof fn height_is_logarithmic(tree: Tree) {
+  require tree.is_balanced()
+  claim 1 << (tree.height() / 2) <= tree.size() + 1
+
+  if tree is :branch(node) {
+    height_is_logarithmic(node.left)
+    height_is_logarithmic(node.right)
+  }
 }
