@@ -7,7 +7,7 @@ pub data Health {
   load: Load,
   trees: Size,
   // No lookup takes more comparisons than this, until the map next changes.
-  max_comparisons: Size,
+  max_comparisons: Int,
   reseeding: Reseeding,
   // Why the table is crowded now, or none if it isn't.
   diagnosis: Cause?,

@@ -4,7 +4,7 @@
 // In both forms an entry has a rank, which a search returns and an edit takes. A tree ranks its
 // entries by key, and a flat bucket by when they came.
 
-import ./tree { Position, Search, Tree }
+import ./tree { Position, Search, Tree, are_in_order, has_gained, is_new_key }
 
 // A bucket with more entries than this is crowded.
 pub const flat_capacity = 8
@@ -37,7 +37,7 @@ pub fn Bucket.crowded(self) -> Size {
   if self is :tree(root) { root.size() } else { 0 }
 }
 
-pub fn Bucket.max_comparisons(self) -> Size {
+pub fn Bucket.max_comparisons(self) -> Int {
   match self {
     :flat(flat) => flat.size
     :tree(root) => root.height() + 1
@@ -45,6 +45,10 @@ pub fn Bucket.max_comparisons(self) -> Size {
 }
 
 pub fn Bucket.search<K: Ordered>(self, keys: [K], key: K, hash: u64) -> Search {
+  proved require @is_sound(keys)
+  claim if @has_tags_for(keys, key, hash) { result.is_right(@positions(), keys, key) }
+  claim result.comparisons <= @max_comparisons()
+
   match self {
     :flat(flat) => flat.search(keys, key, hash)
     :tree(root) => root.search(keys, key)
@@ -53,6 +57,12 @@ pub fn Bucket.search<K: Ordered>(self, keys: [K], key: K, hash: u64) -> Search {
 
 // Adds an entry whose key isn't in the bucket yet.
 pub fn Bucket.add<K: Ordered>(edit self, keys: [K], position: Position, hash: u64) {
+  proved require @is_sound(keys) and is_new_key(keys, @positions(), position)
+  claim @is_sound(keys) and has_gained(old @positions(), @positions(), position)
+  claim every hashes: List<u64> {
+    if (old self).has_tags_of(hashes) and hashes.get(position) == hash { @has_tags_of(hashes) }
+  }
+
   match edit self {
     :tree(root) => root.add(keys, position)
     :flat(flat) if flat.size < flat_capacity => flat.push(position, hash)
@@ -65,6 +75,11 @@ pub fn Bucket.add<K: Ordered>(edit self, keys: [K], position: Position, hash: u6
 }
 
 pub fn Bucket.remove(edit self, hashes: [u64], rank: Size) {
+  proved require @is_well_formed() and rank < @size()
+  claim @is_well_formed() and @positions() == (old @positions()).without(rank)
+  claim if (old self).has_tags_of(hashes) { @has_tags_of(hashes) }
+  claim if self is :tree(_) { old self is :tree(_) }
+
   match edit self {
     :flat(flat) => flat.remove(rank)
     :tree(root) => {
@@ -76,6 +91,10 @@ pub fn Bucket.remove(edit self, hashes: [u64], rank: Size) {
 
 // Records that an entry has moved to another position.
 pub fn Bucket.set(edit self, rank: Size, position: Position) {
+  proved require @is_well_formed() and rank < @size()
+  claim @is_well_formed() and @positions() == (old @positions()).with_item_at(rank, position)
+  claim @tags() == old @tags() and (self is :tree(_)) == (old self is :tree(_))
+
   match edit self {
     :flat(flat) => flat.positions[rank] = position
     :tree(root) => root.set(rank, position)
@@ -83,8 +102,13 @@ pub fn Bucket.set(edit self, rank: Size, position: Position) {
 }
 
 fn Flat.search<K: Ordered>(self, keys: [K], key: K, hash: u64) -> Search {
+  claim if @has_tags_for(keys, key, hash) { result.is_right(@positions[..@size], keys, key) }
+  claim result.comparisons <= @size
+
   var comparisons: Size = 0
   for rank in 0..Int(@size) {
+    invariant every at in 0..rank { @tags[at] != tag_of(hash) or keys.get(@positions[at]) != key }
+
     if @tags[rank] != tag_of(hash) { continue }
     comparisons += 1
     position = @positions[rank]
@@ -104,6 +128,9 @@ fn Flat.push(edit self, position: Position, hash: u64) {
 
 fn Flat.remove(edit self, rank: Size) {
   require rank < @size
+  claim @size == old @size - 1
+  claim @tags[..@size] == (old @tags[..@size]).without(rank)
+  claim @positions[..@size] == (old @positions[..@size]).without(rank)
 
   @size -= 1
   for at in rank..Int(@size) {
@@ -113,17 +140,89 @@ fn Flat.remove(edit self, rank: Size) {
 }
 
 fn Flat.to_tree<K: Ordered>(self, keys: [K]) -> Tree {
+  proved require have_distinct_keys(keys, @positions[..@size])
+  claim result.is_balanced() and are_in_order(keys, result.positions()) and result.size() == @size
+  claim every position: Position {
+    result.positions().has(position) == @positions[..@size].has(position)
+  }
+
   var root = Tree.leaf
-  for position in @positions[..@size] { root.add(keys, position) }
+  for rank, position in @positions[..@size] {
+    invariant root.is_balanced() and are_in_order(keys, root.positions()) and root.size() == rank
+    invariant every other: Position { root.positions().has(other) == @positions[..rank].has(other) }
+
+    root.add(keys, position)
+  }
+
   root
 }
 
 fn Flat.of_tree(root: Tree, hashes: [u64]) -> Flat {
+  proved require root.is_balanced()
+  claim result.positions[..result.size] == root.positions() and result.has_tags_of(hashes)
+
   var flat = Flat {}
   for rank in 0..root.size() {
+    invariant flat.size == rank and flat.positions[..rank] == root.positions()[..rank]
+    invariant flat.has_tags_of(hashes)
+
     position = root.at(rank)
     flat.push(position, hashes[position])
   }
 
   flat
+}
+
+// The claims above are written in terms of these definitions.
+
+// The entries, in order of rank.
+pub spec fn Bucket.positions(self) -> [Position] {
+  match self {
+    :flat(flat) => flat.positions[..flat.size]
+    :tree(root) => root.positions()
+  }
+}
+
+pub spec fn Bucket.tags(self) -> [u8] {
+  if self is :flat(flat) { flat.tags[..flat.size] } else { [] }
+}
+
+pub spec fn Bucket.is_well_formed(self) -> Bool {
+  claim if result { @positions().size == @size() }
+
+  if self is :tree(root) { root.is_balanced() and root.size() > flat_capacity } else { true }
+}
+
+pub spec fn Bucket.is_sound<K: Ordered>(self, keys: [K]) -> Bool {
+  @is_well_formed()
+    and have_distinct_keys(keys, @positions())
+    and (self is :flat(_) or are_in_order(keys, @positions()))
+}
+
+// Every tag comes from its entry's hash.
+pub spec fn Bucket.has_tags_of(self, hashes: [u64]) -> Bool {
+  if self is :flat(flat) { flat.has_tags_of(hashes) } else { true }
+}
+
+spec fn Flat.has_tags_of(self, hashes: [u64]) -> Bool {
+  every rank in 0..@size {
+    @positions[rank] < hashes.size and @tags[rank] == tag_of(hashes[@positions[rank]])
+  }
+}
+
+// No tag would make a search pass over this key.
+pub spec fn Bucket.has_tags_for<K: Ordered>(self, keys: [K], key: K, hash: u64) -> Bool {
+  if self is :flat(flat) { flat.has_tags_for(keys, key, hash) } else { true }
+}
+
+spec fn Flat.has_tags_for<K: Ordered>(self, keys: [K], key: K, hash: u64) -> Bool {
+  every rank in 0..@size {
+    @positions[rank] < keys.size and (keys[@positions[rank]] != key or @tags[rank] == tag_of(hash))
+  }
+}
+
+spec fn have_distinct_keys<K: Ordered>(keys: [K], positions: [Position]) -> Bool {
+  (every position in positions { position < keys.size }) and every j in 0..positions.size {
+    every i in 0..j { keys[positions[i]] != keys[positions[j]] }
+  }
 }

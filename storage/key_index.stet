@@ -29,8 +29,8 @@ pub fn KeyIndex.search(self, key: K, hash: u64) -> Search {
 pub fn KeyIndex.bucket_size(self, hash: u64) -> Size { @buckets[@home(hash)].size() }
 
 // An upper bound on the comparisons of any search.
-pub fn KeyIndex.max_comparisons(self) -> Size {
-  var most: Size = 0
+pub fn KeyIndex.max_comparisons(self) -> Int {
+  var most = 0
   for bucket in @buckets { most = max(most, bucket.max_comparisons()) }
   most
 }
