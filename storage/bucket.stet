@@ -4,7 +4,9 @@
 // In both forms an entry has a rank, which a search returns and an edit takes. A tree ranks its
 // entries by key, and a flat bucket by when they came.
 
-import ./tree { Position, Search, Tree, are_in_order, has_gained, is_new_key }
+import ./tree {
+  Position, Search, Tree, are_in_order, has_gained, height_is_logarithmic, is_new_key,
+}
 
 // A bucket with more entries than this is crowded.
 pub const flat_capacity = 8
@@ -224,5 +226,20 @@ spec fn Flat.has_tags_for<K: Ordered>(self, keys: [K], key: K, hash: u64) -> Boo
 spec fn have_distinct_keys<K: Ordered>(keys: [K], positions: [Position]) -> Bool {
   (every position in positions { position < keys.size }) and every j in 0..positions.size {
     every i in 0..j { keys[positions[i]] != keys[positions[j]] }
+  }
+}
+
+// At most 8 comparisons, or 2 * log2(entries + 1) + 2 if that's more.
+pub spec fn is_logarithmic(comparisons: Int, entries: Int) -> Bool {
+  comparisons <= 8 or 1 << ((comparisons - 1) / 2) <= entries + 1
+}
+
+pub proof fn searches_are_logarithmic<K: Ordered>(bucket: Bucket, keys: [K]) {
+  require bucket.is_sound(keys)
+  claim every comparisons in 0..=bucket.max_comparisons() { is_logarithmic(comparisons, keys.size) }
+
+  if bucket is :tree(root) {
+    pigeonhole_in_range(root.positions(), position => Int(position), 0, keys.size)
+    height_is_logarithmic(root)
   }
 }
