@@ -3,7 +3,6 @@
 import ./policy { Reseeding }
 
 pub type Seeds {
-  pub readonly current: u64,
   spare: Deque<u64>,
   // Trying a seed twice would count as fresh evidence against the hash function, so repeats are
   // turned away.
@@ -20,7 +19,7 @@ pub RepeatedSeed is Shown {
 }
 
 pub fn Seeds.new(first: u64, max_failures: Size) -> Seeds {
-  Seeds { current: first, spare: Deque(), seen: Set.of([first]), failures: 0, max_failures }
+  Seeds { spare: Deque(), seen: Set.of([first]), failures: 0, max_failures }
 }
 
 pub fn Seeds.reseeding(self) -> Reseeding {
@@ -33,11 +32,11 @@ pub fn Seeds.add(edit self, seed: u64) fails RepeatedSeed {
   @spare.push_back(seed)
 }
 
-// Moves on to the oldest spare seed.
-pub fn Seeds.advance(edit self) {
+// Uses up the oldest spare seed.
+pub fn Seeds.take_spare(edit self) -> u64 {
   require @reseeding().spare_seeds > 0
 
-  @current = @spare.pop_front() else never
+  @spare.pop_front() else never
 }
 
 pub fn Seeds.count_failure(edit self) { @failures += 1 }

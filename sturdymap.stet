@@ -4,11 +4,12 @@ pub module
 
 import siphash
 import splitmix
+import ./hasher { Hasher }
 import ./health
 import ./history { History }
 import ./policy { diagnose }
 import ./seeds { Seeds }
-import ./storage/bucket { flat_capacity }
+import ./storage/bucket { flat_capacity, is_logarithmic }
 import ./storage/key_index { KeyIndex }
 
 pub type Health = health.Health
@@ -24,10 +25,12 @@ pub type RepeatedSeed = seeds.RepeatedSeed
 pub type SturdyMap<K: Key + Ordered + Owned, V: Owned> {
   index: KeyIndex<K>,
   values: List<V>,
-  hash: fn(K, u64) -> u64,
+  hasher: Hasher<K>,
   seeds: Seeds,
   history: History,
 }
+  claim @index.is_valid() and @values.size == @index.keys.size
+  claim every position, key in @index.keys { @index.hashes.get(position) == @hasher.hash(key) }
 
 // Makes an empty map that hashes its keys by `hash(key, seed)`. Seeds should be random and secret.
 // Once `max_failed_reseeds` new seeds have failed to spread the keys, the map never tries another.
@@ -36,10 +39,12 @@ pub fn SturdyMap.new(
   seed: u64,
   max_failed_reseeds: Size = 3,
 ) -> SturdyMap<K, V> {
+  claim result.size() == 0 and every key: K { result.value_of(key) is none }
+
   SturdyMap {
     index: KeyIndex.new(),
     values: [],
-    hash,
+    hasher: Hasher { function: hash, seed },
     seeds: Seeds.new(seed, max_failed_reseeds),
     history: History.new(),
   }
@@ -59,19 +64,35 @@ pub fn SturdyMap.keys(self) -> [K] { @index.keys }
 // The values, in the same order as the keys.
 pub fn SturdyMap.values(self) -> [V] { @values }
 
-pub fn SturdyMap.has(self, key: K) -> Bool { @get(key) is not none }
+pub fn SturdyMap.has(self, key: K) -> Bool {
+  claim result == @keys().has(key)
+
+  @get(key) is not none
+}
 
 // Returns the value itself, so `if edit map.get(key) is some(value)` can change it in place.
 pub fn SturdyMap.get(self, key: K) -> edit V? {
-  @values[try @index.search(key, @hash_of(key)).position]
+  @values[try @index.search(key, @hasher.hash(key)).position]
 }
 
 // How many times a lookup of this key compares it with a stored key.
-pub fn SturdyMap.comparisons(self, key: K) -> Size { @index.search(key, @hash_of(key)).comparisons }
+pub fn SturdyMap.comparisons(self, key: K) -> Size {
+  claim is_logarithmic(result, @size())
+
+  @index.search(key, @hasher.hash(key)).comparisons
+}
 
 // Stores a value, and returns the one that it replaced.
 pub fn SturdyMap.put(edit self, take key: K, take value: V) -> V? {
-  hash = @hash_of(key)
+  claim identical(result, (old self).value_of(old key))
+    and identical(@value_of(old key), some(old value))
+  claim every other: K {
+    other == old key or identical(@value_of(other), (old self).value_of(other))
+  }
+
+  claim @size() == old @size() + Int(result is none)
+
+  hash = @hasher.hash(key)
   if @index.search(key, hash).position is some(position) {
     return replace(edit @values[position], value)
   }
@@ -86,7 +107,7 @@ pub fn SturdyMap.get_or_insert<K: Key + Ordered + Owned + Copy, V: Owned>(
   key: K,
   take value: V,
 ) -> edit V {
-  hash = @hash_of(key)
+  hash = @hasher.hash(key)
   if @index.search(key, hash).position is some(position) { return @values[position] }
   @add(copy key, hash, value)
   @values[@values.size - 1]
@@ -94,7 +115,14 @@ pub fn SturdyMap.get_or_insert<K: Key + Ordered + Owned + Copy, V: Owned>(
 
 // Removes a key, and returns its value.
 pub fn SturdyMap.remove(edit self, key: K) -> V? {
-  position = try @index.swap_remove(key, @hash_of(key))
+  claim identical(result, (old self).value_of(key)) and @value_of(key) is none
+  claim every other: K {
+    other == key or identical(@value_of(other), (old self).value_of(other))
+  }
+
+  claim @size() == old @size() - Int(result is not none)
+
+  position = try @index.swap_remove(key, @hasher.hash(key))
   @values.swap_remove(position)
 }
 
@@ -120,6 +148,9 @@ pub fn SturdyMap.health(self) -> Health {
 
 // Adds a new key, and then applies at most one remedy.
 fn SturdyMap.add(edit self, take key: K, hash: u64, take value: V) {
+  proved require hash == @hasher.hash(key) and not @keys().has(key)
+  claim @keys() == old @keys() + [old key] and identical(@values(), old @values() + [old value])
+
   @index.push(key, hash)
   @values.push(value)
   cause = @diagnosis() else return
@@ -141,8 +172,8 @@ fn SturdyMap.grow(edit self) -> Outcome {
 
 // A seed that doesn't help is still kept, since the old one may be known to an attacker.
 fn SturdyMap.reseed(edit self) -> Outcome {
-  @seeds.advance()
-  @index.rehash(@index.keys.map(key => @hash_of(key)))
+  @hasher.seed = @seeds.take_spare()
+  @index.rehash(@index.keys.map(key => @hasher.hash(key)))
   helped = @load().is_well_spread()
   if not helped { @seeds.count_failure() }
   :reseeded(@load(), helped)
@@ -150,11 +181,8 @@ fn SturdyMap.reseed(edit self) -> Outcome {
 
 fn SturdyMap.diagnosis(self) -> Cause? { diagnose(@load(), @reseeding()) }
 
-fn SturdyMap.hash_of(self, key: K) -> u64 { mixed(@hash(key, @seeds.current), @seeds.current) }
-
-// Spreads hashes that differ in only a few bits. The seed goes in as well, so that a new one moves
-// the keys even if the caller's function ignores it.
-fn mixed(hash: u64, seed: u64) -> u64 { splitmix.mix(hash ^ splitmix.mix(seed)) }
+// What the map holds for a key. The claims use this, and proved.stet shows that `get` returns it.
+pub spec fn SturdyMap.value_of(self, key: K) -> V? { @values.get(try @index.keys.find(key)) }
 
 // Hashes text by SipHash-1-3, so that nobody can choose colliding keys without knowing the seed.
 pub fn hash_text(key: Text, seed: u64) -> u64 { siphash.siphash13(sip_key(seed), 0, key.bytes) }
