@@ -31,6 +31,11 @@ pub type SturdyMap<K: Key + Ordered + Owned, V: Owned> {
 }
   claim @index.is_valid() and @values.size == @index.keys.size
   claim every position, key in @index.keys { @index.hashes.get(position) == @hasher.hash(key) }
+  claim @seeds.reseeding().failures <= @seeds.reseeding().max_failures
+  // proved.stet claims the same of the two exceptions.
+  claim every pub method except [get, get_or_insert] {
+    @obeys_growth_rule(old self) and @obeys_reseed_limit(old self)
+  }
 
 // Makes an empty map that hashes its keys by `hash(key, seed)`. Seeds should be random and secret.
 // Once `max_failed_reseeds` new seeds have failed to spread the keys, the map never tries another.
@@ -40,6 +45,7 @@ pub fn SturdyMap.new(
   max_failed_reseeds: Size = 3,
 ) -> SturdyMap<K, V> {
   claim result.size() == 0 and every key: K { result.value_of(key) is none }
+  claim result.reseeding().failures == 0 and result.reseeding().max_failures == max_failed_reseeds
 
   SturdyMap {
     index: KeyIndex.new(),
@@ -51,7 +57,12 @@ pub fn SturdyMap.new(
 }
 
 // Gives the map a spare seed. Each reseed uses one up, and a map that has none can only use trees.
-pub fn SturdyMap.add_seed(edit self, seed: u64) fails RepeatedSeed { @seeds.add(seed) }
+pub fn SturdyMap.add_seed(edit self, seed: u64) fails RepeatedSeed {
+  claim @has_entries_of(old self)
+  claim @reseeding().spare_seeds == old @reseeding().spare_seeds + Int(succeeds)
+
+  @seeds.add(seed)
+}
 
 pub fn SturdyMap.size(self) -> Size { @values.size }
 
@@ -166,12 +177,17 @@ fn SturdyMap.add(edit self, take key: K, hash: u64, take value: V) {
 }
 
 fn SturdyMap.grow(edit self) -> Outcome {
+  claim @has_entries_of(old self)
+
   @index.grow()
   :grew(@load())
 }
 
 // A seed that doesn't help is still kept, since the old one may be known to an attacker.
 fn SturdyMap.reseed(edit self) -> Outcome {
+  proved require @reseeding().failures < @reseeding().max_failures
+  claim @has_entries_of(old self)
+
   @hasher.seed = @seeds.take_spare()
   @index.rehash(@index.keys.map(key => @hasher.hash(key)))
   helped = @load().is_well_spread()
@@ -180,9 +196,6 @@ fn SturdyMap.reseed(edit self) -> Outcome {
 }
 
 fn SturdyMap.diagnosis(self) -> Cause? { diagnose(@load(), @reseeding()) }
-
-// What the map holds for a key. The claims use this, and proved.stet shows that `get` returns it.
-pub spec fn SturdyMap.value_of(self, key: K) -> V? { @values.get(try @index.keys.find(key)) }
 
 // Hashes text by SipHash-1-3, so that nobody can choose colliding keys without knowing the seed.
 pub fn hash_text(key: Text, seed: u64) -> u64 { siphash.siphash13(sip_key(seed), 0, key.bytes) }
@@ -198,4 +211,34 @@ fn sip_key(seed: u64) -> [u8; 16] {
   key.store_le64(0, seed)
   key.store_le64(8, splitmix.mix(seed))
   key
+}
+
+// The claims above are written in terms of these definitions. They repeat the policy's numbers on
+// purpose, so that a slip in policy.stet can't change both.
+
+// What the map holds for a key. proved.stet shows that `get` returns it.
+pub spec fn SturdyMap.value_of(self, key: K) -> V? { @values().get(try @keys().find(key)) }
+
+pub spec fn SturdyMap.has_entries_of(self, before: SturdyMap<K, V>) -> Bool {
+  @keys() == before.keys() and identical(@values(), before.values())
+}
+
+// The table has kept its size, unless it would have had more than two entries for each bucket.
+pub spec fn SturdyMap.obeys_growth_rule(self, before: SturdyMap<K, V>) -> Bool {
+  buckets = before.load().buckets
+  @load().buckets == buckets or (@load().buckets == 2 * buckets and @size() > 2 * buckets)
+}
+
+// A new seed uses up a spare, and is only tried below the limit. It counts as a failure exactly
+// when it leaves the table crowded, and no failure is forgotten.
+pub spec fn SturdyMap.obeys_reseed_limit(self, before: SturdyMap<K, V>) -> Bool {
+  (was, now) = (before.reseeding(), @reseeding())
+  if now.max_failures != was.max_failures { return false }
+  if now.spare_seeds >= was.spare_seeds {
+    return @hasher.seed == before.hasher.seed and now.failures == was.failures
+  }
+
+  was.failures < was.max_failures
+    and now.spare_seeds == was.spare_seeds - 1
+    and now.failures == was.failures + Int(@load().crowded > 8 + @size() / 32)
 }
