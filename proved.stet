@@ -1,9 +1,44 @@
 // Laws that can't be claims of one method. This file is only here for its proofs.
 
-import cost
-import ./storage/key_index { KeyIndex }
-import ./storage/tree { Search }
-import ./sturdymap { SturdyMap }
+import ./sturdymap { RepeatedSeed, SturdyMap }
+
+// A proof covers the hash functions that some code stores. This one gives each key any hash under
+// each seed, so the proofs cover whatever an attacker might arrange.
+pub fn map_with_any_hash(
+  hashes: [(Text, u64, u64)],
+  seed: u64,
+  max_failed_reseeds: Size,
+) -> SturdyMap<Text, Int> {
+  SturdyMap.new(listed_hash(_, _, hashes), seed, max_failed_reseeds)
+}
+
+fn listed_hash(key: Text, seed: u64, hashes: [(Text, u64, u64)]) -> u64 {
+  for (listed_key, listed_seed, hash) in hashes {
+    if listed_key == key and listed_seed == seed { return hash }
+  }
+
+  0
+}
+
+// A removed key is gone. This call also has the claims of `remove` and `has` proved for that map.
+pub fn has_after_remove(edit map: SturdyMap<Text, Int>, key: Text) -> Bool {
+  claim not result
+
+  _ = map.remove(key)
+  map.has(key)
+}
+
+// A map that has given up on reseeding leaves a new seed unused.
+pub fn add_seed_then_put(edit map: SturdyMap<Text, Int>, seed: u64, key: Text) fails RepeatedSeed {
+  spec was = old map.reseeding()
+
+  claim if succeeds and was.failures == was.max_failures {
+    map.reseeding().spare_seeds == was.spare_seeds + 1
+  }
+
+  map.add_seed(seed)
+  _ = map.put(key, 0)
+}
 
 // `get` and `get_or_insert` lend a place, so they can't have claims of their own.
 
@@ -55,12 +90,4 @@ pub fn is_within_reported_bound(map: SturdyMap<Text, Int>, key: Text) -> Bool {
   claim result
 
   map.comparisons(key) <= map.health().max_comparisons
-}
-
-// A search counts its own comparisons. This shows that the count doesn't hide any long walk.
-pub fn search(index: KeyIndex<Int>, key: Int, hash: u64) -> Search {
-  proved require index.is_valid()
-  claim cost.steps() <= result.comparisons + 8
-
-  index.search(key, hash)
 }

@@ -89,6 +89,7 @@ pub fn SturdyMap.get(self, key: K) -> edit V? {
 // How many times a lookup of this key compares it with a stored key.
 pub fn SturdyMap.comparisons(self, key: K) -> Size {
   claim is_logarithmic(result, @size())
+  claim if @keys().has(key) { result >= 1 }
 
   @index.search(key, @hasher.hash(key)).comparisons
 }

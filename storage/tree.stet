@@ -246,7 +246,10 @@ pub spec fn has_gained(before: [Position], after: [Position], position: Position
 // The search found the key if it's at one of these positions, and nothing otherwise.
 pub spec fn Search.is_right<K: Ordered>(self, positions: [Position], keys: [K], key: K) -> Bool {
   position = @position else return lacks_key(keys, positions, key)
-  positions.get(@rank) == position and position < keys.size and keys[position] == key
+  positions.get(@rank) == position
+    and position < keys.size
+    and keys[position] == key
+    and @comparisons >= 1
 }
 
 // A balanced tree's height is logarithmic in its size.
