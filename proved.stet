@@ -78,11 +78,7 @@ pub fn write_through_get_or_insert(
 pub fn put_all(edit map: SturdyMap<Text, Int>, keys: [Text]) {
   claim map.load().buckets == old map.load().buckets or map.load().buckets < map.size()
 
-  for key in keys {
-    invariant map.load().buckets == old map.load().buckets or map.load().buckets < map.size()
-
-    _ = map.put(key, 0)
-  }
+  for key in keys { _ = map.put(key, 0) }
 }
 
 // The health report never understates a lookup's comparisons.

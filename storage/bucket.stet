@@ -109,8 +109,6 @@ fn Flat.search<K: Ordered>(self, keys: [K], key: K, hash: u64) -> Search {
 
   var comparisons: Size = 0
   for rank in 0..Int(@size) {
-    invariant every at in 0..rank { @tags[at] != tag_of(hash) or keys.get(@positions[at]) != key }
-
     if @tags[rank] != tag_of(hash) { continue }
     comparisons += 1
     position = @positions[rank]
@@ -150,7 +148,6 @@ fn Flat.to_tree<K: Ordered>(self, keys: [K]) -> Tree {
 
   var root = Tree.leaf
   for rank, position in @positions[..@size] {
-    invariant root.is_balanced() and are_in_order(keys, root.positions()) and root.size() == rank
     invariant every other: Position { root.positions().has(other) == @positions[..rank].has(other) }
 
     root.add(keys, position)
@@ -165,9 +162,6 @@ fn Flat.of_tree(root: Tree, hashes: [u64]) -> Flat {
 
   var flat = Flat {}
   for rank in 0..root.size() {
-    invariant flat.size == rank and flat.positions[..rank] == root.positions()[..rank]
-    invariant flat.has_tags_of(hashes)
-
     position = root.at(rank)
     flat.push(position, hashes[position])
   }

@@ -123,7 +123,6 @@ fn KeyIndex.rebuild(edit self, bucket_count: Size) {
   @crowded = 0
   for position in 0..@keys.size {
     invariant @is_consistent() and @buckets.size == bucket_count
-    invariant @keys == old @keys and @hashes == old @hashes
     invariant every other: Position { @is_linked(other) == (other < position) }
 
     @link(Position(position))

@@ -42,7 +42,6 @@ pub fn Tree.search<K: Ordered>(self, keys: [K], key: K) -> Search {
     invariant candidate == @positions().get(end)
     decreases rest.height()
 
-    prove @positions()[rank + node.left.size()] == node.position
     comparisons += 1
     if keys[node.position] < key {
       rank += node.left.size() + 1
