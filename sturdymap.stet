@@ -1,4 +1,12 @@
 // A hash map that stays quick when its keys are unlucky or hostile.
+//
+// It measures its crowding after each new key. A full table grows, an unlucky seed is replaced, and
+// the buckets that a weak hash function crowds are kept as balanced trees.
+//
+//     var visits = SturdyMap<Text, Int>.new(hash_text, secret_seed)
+//     visits.add_seed(another_secret_seed)
+//     visits.get_or_insert("ann", 0) += 1
+//     Console.print("{visits.health()}")
 
 pub module
 
@@ -12,6 +20,7 @@ import ./seeds { Seeds }
 import ./storage/bucket { flat_capacity, is_logarithmic }
 import ./storage/key_index { KeyIndex }
 
+// The parts of the health report.
 pub type Health = health.Health
 pub type Decision = history.Decision
 pub type Outcome = history.Outcome
@@ -19,8 +28,10 @@ pub type Cause = policy.Cause
 pub type Remedy = policy.Remedy
 pub type Load = policy.Load
 pub type Reseeding = policy.Reseeding
+
 pub type RepeatedSeed = seeds.RepeatedSeed
 
+// A key and its value are at the same position in `index.keys` and `values`.
 // `Key` rules out floats, since a NaN has no place in the order that a tree needs.
 pub type SturdyMap<K: Key + Ordered + Owned, V: Owned> {
   index: KeyIndex<K>,
@@ -140,6 +151,9 @@ pub fn SturdyMap.remove(edit self, key: K) -> V? {
 
 // How full and how crowded the table is. This takes constant time.
 pub fn SturdyMap.load(self) -> Load {
+  claim result.entries == @keys().size and result.buckets == @index.buckets.size
+  claim result.crowded == @index.buckets.sum(each => if each.size() > 8 { each.size() } else { 0 })
+
   Load { entries: @size(), buckets: @index.buckets.size, crowded: @index.crowded }
 }
 
