@@ -33,3 +33,10 @@ test "trees that have different causes are explained apart" {
     At 27 entries in 64 buckets, 27 crowded: the seed or the hash function is at fault, and no other seed can be tried. Made a tree (the latest of 2).
     """
 }
+
+test "refusing a repeated seed doesn't give it away" {
+  var map = filled_map(:good, [41, 42], 0), message: Text = ""
+  map.add_seed(each(41, 42)) catch problem { message = "{problem}" }
+  expect message == "the map has been given this seed before"
+  expect map.reseeding().spare_seeds == 1
+}
