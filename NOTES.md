@@ -12,3 +12,12 @@
 4. Collisions alone never make a sparsely filled table grow.
 5. Reseeding stops once it has failed to help the set number of times.
 6. The health report accounts for every remedy, and never gives away a seed or a key.
+
+## Other rules
+- A table starts with 4 buckets and never shrinks.
+- A tree becomes a flat bucket again as soon as it's down to 8 entries. That isn't a remedy, so the report doesn't list it.
+- Only a new key sets off a remedy, and at most one. So a seed that's added to a crowded map is used at the next new key.
+- Spare seeds are used oldest first. A seed that fails to help stays in use, since the one before it may have leaked.
+- The map mixes its seed into every hash, so a function that ignores its seed is only weak where it gives keys the very same hash.
+- Keys are listed in the order they were added, except that a removal moves the last one into the gap.
+- Trees that a growth or a reseed leaves are reported as part of it. Between two of those, all the trees that have one cause share a line of the report, so an attacker can't make it fill memory.
