@@ -34,3 +34,10 @@ pub fn filled_map(
   for key in 0..count { _ = map.put(key, -key) }
   map
 }
+
+// Whether each reseed so far helped.
+pub fn reseeds(map: SturdyMap<Int, Int>) -> List<Bool> {
+  map.health().decisions.filter_map(decision => {
+    if decision.outcome is :reseeded(_, helped) { some(helped) } else { none }
+  })
+}

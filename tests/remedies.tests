@@ -1,13 +1,6 @@
 import random
-import sturdymap { Decision, Load, Reseeding, SturdyMap }
-import ./hashes { Quality, filled_map }
-
-// Whether each reseed so far helped.
-fn reseeds(map: SturdyMap<Int, Int>) -> List<Bool> {
-  map.health().decisions.filter_map(decision => {
-    if decision.outcome is :reseeded(_, helped) { some(helped) } else { none }
-  })
-}
+import sturdymap { Decision, Load, Reseeding }
+import ./hashes { Quality, filled_map, reseeds }
 
 test "the table doubles when it's full and at no other time, whatever the hash" {
   var map = filled_map(each(Quality.all), [2, 4, 6, 7], 0), grew_at = List<Int>()

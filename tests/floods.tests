@@ -1,0 +1,78 @@
+// These maps are so large that their colliding keys stay within the limit on the total of crowded
+// entries. Only the size of one bucket shows the attack.
+import sturdymap { Reseeding, SturdyMap, hash_int }
+import ./hashes { reseeds }
+
+// Every negative key hashes to 0 under seed 1, and the first `lasting` of them do under any seed.
+fn flood_hash(key: Int, seed: u64, lasting: Int) -> u64 {
+  if key < 0 and (seed == 1 or key >= -lasting) { 0 } else { hash_int(key, seed) }
+}
+
+const all_of_them = Int.max_value()
+
+// A map that starts with seed 1, and is given the keys 1 to `ordinary`, then -1 to `-colliding`.
+fn flooded_map(
+  ordinary: Int,
+  colliding: Int,
+  lasting: Int,
+  spares: [u64] = [2, 3, 4, 5],
+) -> SturdyMap<Int, Int> {
+  var map = SturdyMap<Int, Int>.new(flood_hash(_, _, lasting), 1)
+  for seed in spares { map.add_seed(seed) }
+  for key in 1..=ordinary { _ = map.put(key, key) }
+  for key in 1..=colliding { _ = map.put(-key, -key) }
+  map
+}
+
+test "a flood that no seed scatters is put down to a weak hash" {
+  map = flooded_map(100_000, colliding: 6000, lasting: all_of_them)
+  expect reseeds(map) == [false, false, false]
+  expect map.reseeding() == Reseeding { spare_seeds: 1, failures: 3, max_failures: 3 }
+  expect map.health().diagnosis == :weak_hash and map.load().buckets == 65_536
+  for key in 1..=100_000 { expect map.get(key) == key }
+  for key in 1..=6000 { expect map.get(-key) == -key }
+}
+
+test "a flood that a new seed scatters takes one reseed" {
+  map = flooded_map(100_000, colliding: 6000, lasting: 0)
+  expect reseeds(map) == [true]
+  expect map.reseeding() == Reseeding { spare_seeds: 3, failures: 0, max_failures: 3 }
+}
+
+// One positive key shares the bucket of the negative ones, here and below.
+test "a bucket of 64 may be chance, and one of 65 isn't" {
+  var map = flooded_map(10_000, colliding: 63, lasting: 0)
+  expect map.health().diagnosis == :chance and map.reseeding().spare_seeds == 4
+  _ = map.put(-64, -64)
+  expect reseeds(map) == [true]
+}
+
+test "a flood is undetermined if there's no seed to try, until it's removed" {
+  var map = flooded_map(10_000, colliding: 100, lasting: all_of_them, spares: [])
+  expect map.health().diagnosis == :undetermined
+  for key in 41..=100 {
+    _ = map.remove(-key)
+    left_in_bucket = 141 - key
+    expect map.health().diagnosis == if left_in_bucket > 64 { :undetermined } else { :chance }
+  }
+}
+
+test "a seed that comes after a flood is used at the next new key, in whatever bucket" {
+  var map = flooded_map(10_000, colliding: 100, lasting: 0, spares: [])
+  map.add_seed(2)
+  expect map.health().diagnosis == :unlucky_seed and map.reseeding().spare_seeds == 1
+  _ = map.put(10_001, 10_001)
+  expect reseeds(map) == [true]
+}
+
+test "a reseed that leaves part of a flood has failed, though what's left may be chance" {
+  map = flooded_map(10_000, colliding: 100, lasting: 40)
+  expect reseeds(map) == [false]
+  expect map.reseeding() == Reseeding { spare_seeds: 3, failures: 1, max_failures: 3 }
+  expect map.health().diagnosis == :chance
+}
+
+test "ordinary keys alone use no seed" {
+  map = flooded_map(100_000, colliding: 0, lasting: 0)
+  expect map.reseeding().spare_seeds == 4 and map.health().diagnosis == :chance
+}
