@@ -12,6 +12,8 @@
 4. Collisions alone never make a sparsely filled table grow.
 5. Reseeding stops once it has failed to help the set number of times.
 6. The health report accounts for every remedy, and never gives away a seed or a key.
+7. A bucket of more than 64 entries is never put down to chance.
+8. A reseed that leaves a bucket of more than 32 entries counts as a failure.
 
 ## Other rules
 - A table starts with 4 buckets and never shrinks.

@@ -45,7 +45,7 @@ pub type SturdyMap<K: Key + Ordered + Owned, V: Owned> {
   claim @seeds.reseeding().failures <= @seeds.reseeding().max_failures
   // proved.stet claims the same of the two exceptions.
   claim every pub method except [get, get_or_insert] {
-    @obeys_growth_rule(old self) and @obeys_reseed_limit(old self)
+    @obeys_growth_rule(old self) and @obeys_reseed_limit(old self) and @answers_floods(old self)
   }
 
 // Makes an empty map that hashes its keys by `hash(key, seed)`. Seeds should be random and secret.
@@ -162,6 +162,9 @@ pub fn SturdyMap.reseeding(self) -> Reseeding { @seeds.reseeding() }
 
 // Reports the map's state, and each remedy with the reason for it. This visits every bucket.
 pub fn SturdyMap.health(self) -> Health {
+  claim (result.diagnosis == :chance) == @may_be_chance()
+  claim if @has_bucket_above(64) { result.diagnosis is not none }
+
   Health {
     load: @load(),
     trees: @index.buckets.count(each => each is :tree(_)),
@@ -245,7 +248,7 @@ pub spec fn SturdyMap.obeys_growth_rule(self, before: SturdyMap<K, V>) -> Bool {
 }
 
 // A new seed uses up a spare, and is only tried below the limit. It counts as a failure exactly
-// when it leaves the table crowded, and no failure is forgotten.
+// when it leaves the table crowded or one bucket large, and no failure is forgotten.
 pub spec fn SturdyMap.obeys_reseed_limit(self, before: SturdyMap<K, V>) -> Bool {
   (was, now) = (before.reseeding(), @reseeding())
   if now.max_failures != was.max_failures { return false }
@@ -255,5 +258,29 @@ pub spec fn SturdyMap.obeys_reseed_limit(self, before: SturdyMap<K, V>) -> Bool 
 
   was.failures < was.max_failures
     and now.spare_seeds == was.spare_seeds - 1
-    and now.failures == was.failures + Int(@load().crowded > 8 + @size() / 32)
+    and now.failures
+      == was.failures + Int(@load().crowded > 8 + @size() / 32 or @has_bucket_above(32))
+}
+
+// A call that leaves a bucket above 64 records nothing as chance. If it added a key while a seed
+// could be tried, it has grown the table or tried that seed.
+pub spec fn SturdyMap.answers_floods(self, before: SturdyMap<K, V>) -> Bool {
+  if not @has_bucket_above(64) { return true }
+  was = before.reseeding()
+  had_to_act = @size() > before.size() and was.spare_seeds > 0 and was.failures < was.max_failures
+  acted = @load().buckets > before.load().buckets or @reseeding().spare_seeds < was.spare_seeds
+  (acted or not had_to_act) and every at, decision in @history.decisions {
+    decision.cause != :chance or before.history.decisions.get(at) == decision
+  }
+}
+
+// The table isn't full, and its crowding is slight both in total and in each bucket.
+pub spec fn SturdyMap.may_be_chance(self) -> Bool {
+  @size() <= 2 * @load().buckets
+    and 0 < @load().crowded <= 16 + @size() / 16
+    and not @has_bucket_above(64)
+}
+
+pub spec fn SturdyMap.has_bucket_above(self, limit: Int) -> Bool {
+  any each in @index.buckets { each.size() > limit }
 }
