@@ -56,12 +56,12 @@ An entry is *crowded* if its bucket holds more than 8, and such a bucket is alwa
 |-|-|-|
 | More than 2 entries for each bucket | `full_table` | Double the buckets |
 | Nothing is crowded | | |
-| At most 16 + size / 16 entries are crowded | `chance` | Trees |
+| At most 16 + size / 16 entries are crowded, and no bucket holds more than 64 | `chance` | Trees |
 | There's a spare seed, and fewer than `max_failed_reseeds` have failed | `unlucky_seed` | Reseed |
 | That many reseeds have failed, and at least one | `weak_hash` | Trees |
 | There's no seed that it may try | `undetermined` | Trees |
 
-A reseed has failed if it leaves more than 8 + size / 32 entries crowded. Here's part of a report from the demo:
+A reseed has failed if it leaves more than 8 + size / 32 entries crowded, or any bucket with more than 32. The diagnosis follows the table as it is now, so it can go back to `chance` after removals, growth or a reseed. Here's part of a report from the demo:
 
 ```text
 Load: 60 entries in 32 buckets, 60 crowded
@@ -71,6 +71,12 @@ Diagnosis: new seeds didn't help, so the hash function is weak
 - At 9 entries in 4 buckets, 9 crowded: the table is full. Grew to 8 buckets (9 left crowded).
 - At 19 entries in 16 buckets, 19 crowded: the table has room, so the seed is suspect. Reseeded, which didn't help (19 left crowded).
 ```
+
+No count tells chance from attack for certain, so these rules have limits:
+
+- An attack that keeps every bucket to 64 entries or fewer, and the total within its limit, is put down to chance. Trees still keep its lookups logarithmic.
+- If more than 32 keys collide under every seed, every reseed fails, however well it spreads the rest. With more than 64, the map goes on to use up its failures and call the hash weak, however large it is.
+- Someone who learns the seed can make a map of any size rebuild itself with at most 65 keys. That takes a spare seed each time, so the rate at which you add seeds limits how often it can happen.
 
 ## Speed
 
@@ -90,8 +96,10 @@ These are rough nanoseconds for each call on a million keys, from bench/main.ste
 - Growing, reseeding and making or undoing a tree never lose, repeat or change an entry.
 - A lookup among n entries takes at most 8 comparisons, or 2 log2(n + 1) + 2 if that's more, and never more than the report says. That's by the search's own count, and it's only tested that the count is exact.
 - The table grows only when it has more than 2 entries for each bucket, however the keys collide.
-- Every reseed that fails to help is counted, and the seed never changes again once the count reaches the limit.
+- The diagnosis is `chance` exactly when the table above says so. While a bucket holds more than 64 entries, the report names another cause, and no new remedy is put down to chance.
+- If a new key leaves any bucket above 64, and there was a seed that the map could try, then it has either tried it or grown.
+- A reseed counts as a failure exactly when it leaves too many entries crowded or a bucket of more than 32, and the seed never changes again once the count reaches the limit.
 
 The proofs are checked for a map from Text to Int, with a hash that may give any key any value under any seed (proved.stet). They're about calls that return. Some indexes and counts are still checked at run time, and a map panics if it's given more than 2^32 entries.
 
-Only tested: that the map does grow or reseed when the table above says so, which cause it names, the report's history and wording, and the speed. The tests also compare it with the built-in Map under hashes from good to constant, and run a million colliding keys through it.
+Only tested: that the map does grow or reseed in the table's other cases, which cause it names when that isn't chance, the rest of the report's history and wording, and the speed. The tests also compare it with the built-in Map under hashes from good to constant, and run a million colliding keys through it.

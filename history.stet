@@ -35,6 +35,10 @@ pub fn History.record(edit self, decision: Decision) { @decisions.push(decision)
 // An attacker can have a bucket made into a tree over and over. So between two rebuilds, the trees
 // for one cause share a decision, or the history could be made to fill memory.
 pub fn History.record_tree(edit self, cause: Cause, load: Load) {
+  claim every at, decision in @decisions {
+    decision.cause == cause or (old @decisions).get(at) == decision
+  }
+
   for edit decision in reverse @decisions {
     :treeified(times) = decision.outcome else break
     if decision.cause == cause {

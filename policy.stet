@@ -1,5 +1,7 @@
 // Works out why a table is crowded, and so which remedy it needs.
 
+import ./storage/bucket { flood_threshold }
+
 // A table with more entries than this for each bucket is full.
 const max_load = 2
 
@@ -9,7 +11,7 @@ pub type Remedy = grow | reseed | treeify
 pub table Cause | remedy: Remedy {
   // There are too many entries for the buckets.
   full_table    | :grow
-  // So few entries are crowded that any hash and seed might do the same.
+  // Crowding is so slight, in all and in each bucket, that any hash and seed might do the same.
   chance        | :treeify
   // The table has room, and the hash function hasn't been shown to be at fault.
   unlucky_seed  | :reseed
@@ -52,15 +54,17 @@ pub fn Load.is_full(self) -> Bool { @entries > @buckets * max_load }
 // table, where one such bucket is a large share.
 fn Load.tolerance(self) -> Size { 16 + @entries / 16 }
 
-// Whether a reseed that left this load has helped. Asking for half the tolerance means that it
-// takes a number of edits in proportion to the map's size to provoke the next one.
-pub fn Load.is_well_spread(self) -> Bool { @crowded <= @tolerance() / 2 }
+// Whether a reseed that left this load has helped. It has to get within half of each limit on
+// chance, so that one that only just gets under a limit still counts as a failure.
+pub fn Load.is_well_spread(self, largest_bucket: Size) -> Bool {
+  @crowded <= @tolerance() / 2 and largest_bucket <= flood_threshold / 2
+}
 
 // Returns none if there's nothing to remedy.
-pub fn diagnose(load: Load, reseeding: Reseeding) -> Cause? {
+pub fn diagnose(load: Load, flooded_buckets: Size, reseeding: Reseeding) -> Cause? {
   if load.is_full() { return :full_table }
   if load.crowded == 0 { return none }
-  if load.crowded <= load.tolerance() { return :chance }
+  if load.crowded <= load.tolerance() and flooded_buckets == 0 { return :chance }
   if reseeding.failures < reseeding.max_failures and reseeding.spare_seeds > 0 {
     return :unlucky_seed
   }

@@ -5,10 +5,8 @@ fn cause_in_128_buckets(
   failures: Size,
   max_failures: Size,
 ) -> Cause? {
-  diagnose(
-    Load { entries, buckets: 128, crowded },
-    Reseeding { spare_seeds, failures, max_failures },
-  )
+  reseeding = Reseeding { spare_seeds, failures, max_failures }
+  diagnose(Load { entries, buckets: 128, crowded }, flooded_buckets: 0, reseeding: reseeding)
 }
 
 test cause_in_128_buckets {
@@ -27,7 +25,25 @@ test cause_in_128_buckets {
   160, 27, 1, 0, 0  => :undetermined
 }
 
+fn cause_with_a_bucket_of_65(
+  entries: Size,
+  spare_seeds: Size,
+  failures: Size,
+  max_failures: Size,
+) -> Cause? {
+  reseeding = Reseeding { spare_seeds, failures, max_failures }
+  diagnose(Load { entries, buckets: 8192, crowded: 65 }, flooded_buckets: 1, reseeding: reseeding)
+}
+
+test cause_with_a_bucket_of_65 {
+  16_385, 1, 0, 3 => :full_table
+  16_384, 1, 2, 3 => :unlucky_seed
+  16_384, 1, 3, 3 => :weak_hash
+  16_384, 0, 2, 3 => :undetermined
+  16_384, 1, 0, 0 => :undetermined
+}
+
 test "a reseed has helped only if it leaves half the tolerated crowding" {
-  expect Load { entries: 160, buckets: 128, crowded: 13 }.is_well_spread()
-  expect not Load { entries: 160, buckets: 128, crowded: 14 }.is_well_spread()
+  expect Load { entries: 160, buckets: 128, crowded: 13 }.is_well_spread(13)
+  expect not Load { entries: 160, buckets: 128, crowded: 14 }.is_well_spread(14)
 }

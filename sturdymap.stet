@@ -208,12 +208,12 @@ fn SturdyMap.reseed(edit self) -> Outcome {
 
   @hasher.seed = @seeds.take_spare()
   @index.rehash(@index.keys.map(key => @hasher.hash(key)))
-  helped = @load().is_well_spread()
+  helped = @load().is_well_spread(@index.largest_bucket())
   if not helped { @seeds.count_failure() }
   :reseeded(@load(), helped)
 }
 
-fn SturdyMap.diagnosis(self) -> Cause? { diagnose(@load(), @reseeding()) }
+fn SturdyMap.diagnosis(self) -> Cause? { diagnose(@load(), @index.flooded_buckets, @reseeding()) }
 
 // Hashes text by SipHash-1-3, so that nobody can choose colliding keys without knowing the seed.
 pub fn hash_text(key: Text, seed: u64) -> u64 { siphash.siphash13(sip_key(seed), 0, key.bytes) }

@@ -11,6 +11,9 @@ import ./tree {
 // A bucket with more entries than this is crowded.
 pub const flat_capacity = 8
 
+// A bucket with more entries than this is flooded.
+pub const flood_threshold = 64
+
 pub type Bucket = flat(Flat) | tree(Tree)
 
 // A tag is one byte of an entry's hash. It rules out most other keys without reading them.
@@ -38,6 +41,8 @@ pub fn Bucket.size(self) -> Size {
 pub fn Bucket.crowded(self) -> Size {
   if self is :tree(root) { root.size() } else { 0 }
 }
+
+pub fn Bucket.is_flooded(self) -> Bool { @size() > flood_threshold }
 
 pub fn Bucket.max_comparisons(self) -> Int {
   match self {

@@ -15,12 +15,20 @@ pub type KeyIndex<K: Key + Ordered + Owned> {
   pub readonly buckets: List<Bucket>,
   // The number of entries that are in crowded buckets.
   pub readonly crowded: Size,
+  // This is counted as entries come and go, so that a diagnosis needn't visit every bucket.
+  pub readonly flooded_buckets: Size,
 }
 
 pub fn KeyIndex.new() -> KeyIndex<K> {
   claim result.is_valid() and result.keys.is_empty() and result.buckets.size == first_bucket_count
 
-  KeyIndex { keys: [], hashes: [], buckets: empty_buckets(first_bucket_count), crowded: 0 }
+  KeyIndex {
+    keys: [],
+    hashes: [],
+    buckets: empty_buckets(first_bucket_count),
+    crowded: 0,
+    flooded_buckets: 0,
+  }
 }
 
 pub fn KeyIndex.search(self, key: K, hash: u64) -> Search {
@@ -45,6 +53,16 @@ pub fn KeyIndex.bucket_size(self, hash: u64) -> Size {
   proved require @buckets.size > 0
 
   @buckets[@home(hash)].size()
+}
+
+// The number of entries in the largest bucket. This visits every bucket.
+pub fn KeyIndex.largest_bucket(self) -> Size {
+  claim every bucket in @buckets { bucket.size() <= result }
+  claim result == 0 or any bucket in @buckets { bucket.size() == result }
+
+  var most: Size = 0
+  for bucket in @buckets { most = max(most, bucket.size()) }
+  most
 }
 
 // An upper bound on the comparisons of any search.
@@ -121,6 +139,7 @@ fn KeyIndex.rebuild(edit self, bucket_count: Size) {
 
   @buckets = empty_buckets(bucket_count)
   @crowded = 0
+  @flooded_buckets = 0
   for position in 0..@keys.size {
     invariant @is_consistent() and @buckets.size == bucket_count
     invariant every other: Position { @is_linked(other) == (other < position) }
@@ -140,8 +159,10 @@ fn KeyIndex.link(edit self, position: Position) {
   hash = @hashes[position]
   edit bucket = @buckets[@home(hash)]
   was_crowded = bucket.crowded()
+  was_flooded = bucket.is_flooded()
   bucket.add(@keys, position, hash)
   @crowded += bucket.crowded() - was_crowded
+  if bucket.is_flooded() and not was_flooded { @flooded_buckets += 1 }
 }
 
 fn KeyIndex.unlink(edit self, home: Size, rank: Size) {
@@ -155,8 +176,10 @@ fn KeyIndex.unlink(edit self, home: Size, rank: Size) {
 
   edit bucket = @buckets[home]
   was_crowded = bucket.crowded()
+  was_flooded = bucket.is_flooded()
   bucket.remove(@hashes, rank)
   @crowded -= was_crowded - bucket.crowded()
+  if was_flooded and not bucket.is_flooded() { @flooded_buckets -= 1 }
 }
 
 fn KeyIndex.home(self, hash: u64) -> Size {
@@ -180,6 +203,7 @@ pub spec fn KeyIndex.is_consistent(self) -> Bool {
   @has_sound_lists()
     and @buckets.size > 0
     and @crowded == @buckets.sum(bucket => bucket.crowded())
+    and @flooded_buckets == @buckets.count(bucket => bucket.is_flooded())
     and every home, bucket in @buckets {
       bucket.is_sound(@keys)
         and bucket.has_tags_of(@hashes)

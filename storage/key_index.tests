@@ -45,3 +45,16 @@ test "rehashing spreads keys over the same number of buckets" {
   expect index.buckets.size == 4 and index.crowded == 0
   expect_finds_all(index, key => u64(key))
 }
+
+test "the count of flooded buckets follows additions, removals and rebuilds" {
+  var index = index_of(129, key => u64(key % 2))
+  expect index.flooded_buckets == 1 and index.largest_bucket() == 65
+  index.push(129, 5)
+  expect index.flooded_buckets == 2
+  _ = index.swap_remove(0, 0)
+  expect index.flooded_buckets == 1
+  index.grow()
+  expect index.flooded_buckets == 0 and index.largest_bucket() == 64
+  index.rehash(List.filled(129, u64(0)))
+  expect index.flooded_buckets == 1 and index.largest_bucket() == 129
+}

@@ -61,6 +61,8 @@ test "a seed that comes after a flood is used at the next new key, in whatever b
   var map = flooded_map(10_000, colliding: 100, lasting: 0, spares: [])
   map.add_seed(2)
   expect map.health().diagnosis == :unlucky_seed and map.reseeding().spare_seeds == 1
+  expect map.put(-1, 0) == -1 and map.remove(-2) == -2
+  expect reseeds(map).is_empty()
   _ = map.put(10_001, 10_001)
   expect reseeds(map) == [true]
 }
@@ -70,6 +72,12 @@ test "a reseed that leaves part of a flood has failed, though what's left may be
   expect reseeds(map) == [false]
   expect map.reseeding() == Reseeding { spare_seeds: 3, failures: 1, max_failures: 3 }
   expect map.health().diagnosis == :chance
+}
+
+// Under seed 2 as well, one positive key joins the colliding ones.
+test "a reseed may leave a bucket of 32, but not one of 33" {
+  expect reseeds(flooded_map(10_000, colliding: 64, lasting: 31)) == [true]
+  expect reseeds(flooded_map(10_000, colliding: 64, lasting: 32)) == [false]
 }
 
 test "ordinary keys alone use no seed" {
