@@ -69,8 +69,10 @@ Lookups: at most 7 comparisons, with 2 trees
 Seeds: 1 spare, and 3 of 3 allowed failures used
 Diagnosis: new seeds didn't help, so the hash function is weak
 - At 9 entries in 4 buckets, 9 crowded: the table is full. Grew to 8 buckets (9 left crowded).
-- At 19 entries in 16 buckets, 19 crowded: the table has room, so the seed is suspect. Reseeded, which didn't help (19 left crowded).
+- At 19 entries in 16 buckets, 19 crowded: the table has room, so the seed is suspect. Reseeded, which didn't help (19 left crowded, largest bucket 10 before and 10 after).
 ```
+
+As data, a reseed is `:reseeded(after, helped, largest_bucket)`, where `largest_bucket` has the sizes `before` and `after`.
 
 No count tells chance from attack for certain, so these rules have limits:
 

@@ -4,7 +4,19 @@ import ./policy { Cause, Load }
 
 // A remedy, and what came of it. Growing and reseeding rebuild every bucket, and make trees of
 // those that are still crowded afterward.
-pub type Outcome = grew(after: Load) | reseeded(after: Load, helped: Bool) | treeified(times: Size)
+pub type Outcome =
+  | grew(after: Load)
+  | reseeded(after: Load, helped: Bool, largest_bucket: LargestBucket)
+  | treeified(times: Size)
+
+// How many entries the largest bucket held just before a reseed, and just after it.
+pub data LargestBucket { before: Size, after: Size }
+
+pub LargestBucket is Shown {
+  fn text(self) -> Text {
+    "largest bucket {@before.with_commas()} before and {@after.with_commas()} after"
+  }
+}
 
 // `load` is what the map measured when it chose. For trees, that's the latest time.
 pub data Decision { cause: Cause, load: Load, outcome: Outcome }
@@ -14,10 +26,10 @@ pub Decision is Shown {
     action: Text = match @outcome {
       :grew(after) =>
         "Grew to {after.buckets.with_commas()} buckets ({after.crowded.with_commas()} left crowded)"
-      :reseeded(after, true) =>
-        "Reseeded, which helped ({after.crowded.with_commas()} left crowded)"
-      :reseeded(after, false) =>
-        "Reseeded, which didn't help ({after.crowded.with_commas()} left crowded)"
+      :reseeded(after, true, largest) =>
+        "Reseeded, which helped ({after.crowded.with_commas()} left crowded, {largest})"
+      :reseeded(after, false, largest) =>
+        "Reseeded, which didn't help ({after.crowded.with_commas()} left crowded, {largest})"
       :treeified(1) => "Made a tree"
       :treeified(times) => "Made a tree (the latest of {times.with_commas()})"
     }

@@ -24,6 +24,7 @@ import ./storage/key_index { KeyIndex }
 pub type Health = health.Health
 pub type Decision = history.Decision
 pub type Outcome = history.Outcome
+pub type LargestBucket = history.LargestBucket
 pub type Cause = policy.Cause
 pub type Remedy = policy.Remedy
 pub type Load = policy.Load
@@ -205,12 +206,17 @@ fn SturdyMap.grow(edit self) -> Outcome {
 fn SturdyMap.reseed(edit self) -> Outcome {
   proved require @reseeding().failures < @reseeding().max_failures
   claim @has_entries_of(old self)
+  claim result is :reseeded(_, _, largest)
+    and (old self).has_largest_bucket(largest.before)
+    and @has_largest_bucket(largest.after)
 
+  before = @index.largest_bucket()
   @hasher.seed = @seeds.take_spare()
   @index.rehash(@index.keys.map(key => @hasher.hash(key)))
-  helped = @load().is_well_spread(@index.largest_bucket())
+  after = @index.largest_bucket()
+  helped = @load().is_well_spread(after)
   if not helped { @seeds.count_failure() }
-  :reseeded(@load(), helped)
+  :reseeded(@load(), helped, LargestBucket { before, after })
 }
 
 fn SturdyMap.diagnosis(self) -> Cause? { diagnose(@load(), @index.flooded_buckets, @reseeding()) }
@@ -283,4 +289,8 @@ pub spec fn SturdyMap.may_be_chance(self) -> Bool {
 
 pub spec fn SturdyMap.has_bucket_above(self, limit: Int) -> Bool {
   any each in @index.buckets { each.size() > limit }
+}
+
+spec fn SturdyMap.has_largest_bucket(self, size: Int) -> Bool {
+  @has_bucket_above(size - 1) and not @has_bucket_above(size)
 }

@@ -1,6 +1,6 @@
 // These maps are so large that their colliding keys stay within the limit on the total of crowded
 // entries. Only the size of one bucket shows the attack.
-import sturdymap { Reseeding, SturdyMap, hash_int }
+import sturdymap { LargestBucket, Reseeding, SturdyMap, hash_int }
 import ./hashes { reseeds }
 
 // Every negative key hashes to 0 under seed 1, and the first `lasting` of them do under any seed.
@@ -24,6 +24,17 @@ fn flooded_map(
   map
 }
 
+// The largest bucket around each reseed so far.
+fn largest_buckets(map: SturdyMap<Int, Int>) -> List<LargestBucket> {
+  map.health().decisions.filter_map(decision => {
+    if decision.outcome is :reseeded(_, _, largest) { some(largest) } else { none }
+  })
+}
+
+fn last_line(map: SturdyMap<Int, Int>) -> Text {
+  "{map.health().decisions.last() else panic("there has been no remedy")}"
+}
+
 test "a flood that no seed scatters is put down to a weak hash" {
   map = flooded_map(100_000, colliding: 6000, lasting: all_of_them)
   expect reseeds(map) == [false, false, false]
@@ -37,6 +48,7 @@ test "a flood that a new seed scatters takes one reseed" {
   map = flooded_map(100_000, colliding: 6000, lasting: 0)
   expect reseeds(map) == [true]
   expect map.reseeding() == Reseeding { spare_seeds: 3, failures: 0, max_failures: 3 }
+  expect largest_buckets(map) == [LargestBucket { before: 65, after: 9 }]
 }
 
 // One positive key shares the bucket of the negative ones, here and below.
@@ -45,6 +57,9 @@ test "a bucket of 64 may be chance, and one of 65 isn't" {
   expect map.health().diagnosis == :chance and map.reseeding().spare_seeds == 4
   _ = map.put(-64, -64)
   expect reseeds(map) == [true]
+  expect last_line(map) == """
+    At 10,064 entries in 8,192 buckets, 65 crowded: the table has room, so the seed is suspect. Reseeded, which helped (0 left crowded, largest bucket 65 before and 7 after).
+    """
 }
 
 test "a flood is undetermined if there's no seed to try, until it's removed" {
@@ -70,6 +85,7 @@ test "a seed that comes after a flood is used at the next new key, in whatever b
 test "a reseed that leaves part of a flood has failed, though what's left may be chance" {
   map = flooded_map(10_000, colliding: 100, lasting: 40)
   expect reseeds(map) == [false]
+  expect largest_buckets(map) == [LargestBucket { before: 65, after: 41 }]
   expect map.reseeding() == Reseeding { spare_seeds: 3, failures: 1, max_failures: 3 }
   expect map.health().diagnosis == :chance
 }
@@ -78,6 +94,15 @@ test "a reseed that leaves part of a flood has failed, though what's left may be
 test "a reseed may leave a bucket of 32, but not one of 33" {
   expect reseeds(flooded_map(10_000, colliding: 64, lasting: 31)) == [true]
   expect reseeds(flooded_map(10_000, colliding: 64, lasting: 32)) == [false]
+}
+
+test "a reseed's line gives the largest bucket, wherever the new key went, with commas" {
+  var map = flooded_map(30_000, colliding: 1500, lasting: 1200, spares: [])
+  map.add_seed(2)
+  _ = map.put(30_001, 30_001)
+  expect last_line(map) == """
+    At 31,501 entries in 16,384 buckets, 1,513 crowded: the table has room, so the seed is suspect. Reseeded, which didn't help (1,221 left crowded, largest bucket 1,503 before and 1,203 after).
+    """
 }
 
 test "ordinary keys alone use no seed" {

@@ -38,6 +38,6 @@ pub fn filled_map(
 // Whether each reseed so far helped.
 pub fn reseeds(map: SturdyMap<Int, Int>) -> List<Bool> {
   map.health().decisions.filter_map(decision => {
-    if decision.outcome is :reseeded(_, helped) { some(helped) } else { none }
+    if decision.outcome is :reseeded(_, helped, _) { some(helped) } else { none }
   })
 }

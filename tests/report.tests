@@ -18,7 +18,7 @@ test "the report explains each choice, and is the same whatever the seeds are" (
     Diagnosis: new seeds didn't help, so the hash function is weak
     - At 9 entries in 4 buckets, 9 crowded: the table is full. Grew to 8 buckets (9 left crowded).
     - At 17 entries in 8 buckets, 17 crowded: the table is full. Grew to 16 buckets (17 left crowded).
-    - At 18 entries in 16 buckets, 18 crowded: the table has room, so the seed is suspect. Reseeded, which didn't help (18 left crowded).
+    - At 18 entries in 16 buckets, 18 crowded: the table has room, so the seed is suspect. Reseeded, which didn't help (18 left crowded, largest bucket 18 before and 18 after).
     """
 }
 
