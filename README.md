@@ -104,4 +104,4 @@ These are rough nanoseconds for each call on a million keys, from bench/main.ste
 
 The proofs are checked for a map from Text to Int, with a hash that may give any key any value under any seed (proved.stet). They're about calls that return. Some indexes and counts are still checked at run time, and a map panics if it's given more than 2^32 entries.
 
-Only tested: that the map does grow or reseed in the table's other cases, which cause it names when that isn't chance, the rest of the report's history and wording, and the speed. The tests also compare it with the built-in Map under hashes from good to constant, and run a million colliding keys through it.
+Only tested: that the map does grow or reseed in the table's other cases, which cause it names when that isn't chance, the rest of the report's history and wording, and the speed. The tests also compare it with the built-in Map under hashes from good to constant, run a million colliding keys through it, and flood a million ordinary keys with 60,000 colliding ones.

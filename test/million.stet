@@ -1,5 +1,5 @@
 // Checks the rules on a million keys, which is more than the ordinary tests have time for.
-import sturdymap { SturdyMap, hash_int }
+import sturdymap { Cause, SturdyMap, hash_int }
 
 const key_count = 1 << 20
 
@@ -27,7 +27,32 @@ fn check_rules(take hash: fn(Int, u64) -> u64, expected_reseeds: Int) {
   insist(map.is_empty() and map.health().trees == 0, "nothing is left")
 }
 
+// Negative keys all collide under any seed below `first_good_seed`.
+fn flood_hash(key: Int, seed: u64, first_good_seed: u64) -> u64 {
+  if key < 0 and seed < first_good_seed { 0 } else { hash_int(key, seed) }
+}
+
+// This flood is within the limit on the total of crowded entries.
+fn check_flood(first_good_seed: u64, expected_reseeds: Int, expected_cause: Cause) {
+  flood_size = 60_000
+  var map = SturdyMap<Int, Int>.new(flood_hash(_, _, first_good_seed), 1)
+  for seed in 2..=5 { map.add_seed(u64(seed)) }
+  for key in 1..=1_000_000 { _ = map.put(key, key) }
+  for key in 1..=flood_size { _ = map.put(-key, key) }
+
+  insist(map.reseeding().spare_seeds == 4 - expected_reseeds, "a flood uses the seeds it needs")
+  insist(map.health().diagnosis == expected_cause, "what's left of a flood has the right cause")
+
+  for key in 1..=flood_size {
+    insist(map.remove(-key) == key, "no colliding entry was lost")
+  }
+
+  insist(map.health().diagnosis == :chance, "a flood that's gone isn't held against the hash")
+}
+
 fn main() {
   check_rules(hash_int, 0)
   check_rules(constant_hash, 3)
+  check_flood(first_good_seed: 2, expected_reseeds: 1, expected_cause: :chance)
+  check_flood(first_good_seed: 6, expected_reseeds: 3, expected_cause: :weak_hash)
 }
