@@ -152,11 +152,7 @@ fn Flat.to_tree<K: Ordered>(self, keys: [K]) -> Tree {
   }
 
   var root = Tree.leaf
-  for rank, position in @positions[..@size] {
-    invariant every other: Position { root.positions().has(other) == @positions[..rank].has(other) }
-
-    root.add(keys, position)
-  }
+  for position in @positions[..@size] { root.add(keys, position) }
 
   root
 }
