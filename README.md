@@ -77,8 +77,8 @@ As data, a reseed is `:reseeded(after, helped, largest_bucket)`, where `largest_
 No count tells chance from attack for certain, so these rules have limits:
 
 - An attack that keeps every bucket to 64 entries or fewer, and the total within its limit, is put down to chance. Trees still keep its lookups logarithmic.
-- If more than 32 keys collide under every seed, every reseed fails, however well it spreads the rest. With more than 64, the map goes on to use up its failures and call the hash weak, however large it is.
-- Someone who learns the seed can make a map of any size rebuild itself with at most 65 keys. That takes a spare seed each time, so the rate at which you add seeds limits how often it can happen.
+- If more than 32 keys collide under every seed, every reseed fails, however well it spreads the rest. With more than 64, a map that has enough seeds goes on to use up its failures and call the hash weak, however large it is.
+- Someone who learns the seed can make a map of any size reseed with just 65 keys, which rebuilds the whole table. That takes a spare seed each time, so the rate at which you add seeds limits how often it can happen.
 
 ## Speed
 
