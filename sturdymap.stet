@@ -17,7 +17,7 @@ import ./health
 import ./history { History }
 import ./policy { diagnose }
 import ./seeds { Seeds }
-import ./storage/bucket { flat_capacity, is_logarithmic }
+import ./storage/bucket { Hash, flat_capacity, is_logarithmic }
 import ./storage/key_index { KeyIndex }
 
 // The parts of the health report.
@@ -62,7 +62,7 @@ pub fn SturdyMap.new(
   SturdyMap {
     index: KeyIndex.new(),
     values: [],
-    hasher: Hasher { function: hash, seed },
+    hasher: Hasher.new(hash, seed),
     seeds: Seeds.new(seed, max_failed_reseeds),
     history: History.new(),
   }
@@ -177,7 +177,7 @@ pub fn SturdyMap.health(self) -> Health {
 }
 
 // Adds a new key, and then applies at most one remedy.
-fn SturdyMap.add(edit self, take key: K, hash: u64, take value: V) {
+fn SturdyMap.add(edit self, take key: K, hash: Hash, take value: V) {
   proved require hash == @hasher.hash(key) and not @keys().has(key)
   claim @keys() == old @keys() + [old key] and identical(@values(), old @values() + [old value])
 
@@ -211,7 +211,7 @@ fn SturdyMap.reseed(edit self) -> Outcome {
     and @has_largest_bucket(largest.after)
 
   before = @index.largest_bucket()
-  @hasher.seed = @seeds.take_spare()
+  @hasher.reseed(@seeds.take_spare())
   @index.rehash(@index.keys.map(key => @hasher.hash(key)))
   after = @index.largest_bucket()
   helped = @load().is_well_spread(after)

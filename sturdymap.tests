@@ -2,7 +2,8 @@
 
 test "a reseed scatters keys that were chosen by someone who knew the seed" {
   var map = SturdyMap<Int, Int>.new(hash_int, 1)
-  hostile = List.filled_by(10_000, key => key).filter(key => map.hasher.hash(key) % 64 == 0)[..101]
+  hostile =
+    List.filled_by(10_000, key => key).filter(key => map.hasher.hash(key).low % 64 == 0)[..101]
   for key in hostile[..100] { _ = map.put(key, -key) }
   expect map.load() == Load { entries: 100, buckets: 64, crowded: 100 }
 

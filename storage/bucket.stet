@@ -14,9 +14,14 @@ pub const flat_capacity = 8
 // A bucket with more entries than this is flooded.
 pub const flood_threshold = 64
 
+// The five bytes of a hash that the table uses. The low bits choose a bucket, and the tag rules out
+// most other keys there without reading them. 2^32 entries never need more than 2^31 buckets.
+pub data Hash { low: u32, tag: u8 }
+
+pub fn Hash.of(bits: u64) -> Hash { Hash { low: u32.wrap(bits), tag: u8(bits >> 56) } }
+
 pub type Bucket = flat(Flat) | tree(Tree)
 
-// A tag is one byte of an entry's hash. It rules out most other keys without reading them.
 pub type Flat {
   size: FlatSize = 0,
   tags: [u8; flat_capacity] = [0; flat_capacity],
@@ -24,9 +29,6 @@ pub type Flat {
 }
 
 type FlatSize = u8 where it <= flat_capacity
-
-// The low bits of a hash choose the bucket, so only its high bits tell neighbors apart.
-fn tag_of(hash: u64) -> u8 { u8(hash >> 56) }
 
 pub fn Bucket.empty() -> Bucket { :flat(Flat {}) }
 
@@ -51,7 +53,7 @@ pub fn Bucket.max_comparisons(self) -> Int {
   }
 }
 
-pub fn Bucket.search<K: Ordered>(self, keys: [K], key: K, hash: u64) -> Search {
+pub fn Bucket.search<K: Ordered>(self, keys: [K], key: K, hash: Hash) -> Search {
   proved require @is_sound(keys)
   claim if @has_tags_for(keys, key, hash) { result.is_right(@positions(), keys, key) }
   claim result.comparisons <= @max_comparisons()
@@ -63,10 +65,10 @@ pub fn Bucket.search<K: Ordered>(self, keys: [K], key: K, hash: u64) -> Search {
 }
 
 // Adds an entry whose key isn't in the bucket yet.
-pub fn Bucket.add<K: Ordered>(edit self, keys: [K], position: Position, hash: u64) {
+pub fn Bucket.add<K: Ordered>(edit self, keys: [K], position: Position, hash: Hash) {
   proved require @is_sound(keys) and is_new_key(keys, @positions(), position)
   claim @is_sound(keys) and has_gained(old @positions(), @positions(), position)
-  claim every hashes: List<u64> {
+  claim every hashes: List<Hash> {
     if (old self).has_tags_of(hashes) and hashes.get(position) == hash { @has_tags_of(hashes) }
   }
 
@@ -81,7 +83,7 @@ pub fn Bucket.add<K: Ordered>(edit self, keys: [K], position: Position, hash: u6
   }
 }
 
-pub fn Bucket.remove(edit self, hashes: [u64], rank: Size) {
+pub fn Bucket.remove(edit self, hashes: [Hash], rank: Size) {
   proved require @is_well_formed() and rank < @size()
   claim @is_well_formed() and @positions() == (old @positions()).without(rank)
   claim if (old self).has_tags_of(hashes) { @has_tags_of(hashes) }
@@ -108,13 +110,13 @@ pub fn Bucket.set(edit self, rank: Size, position: Position) {
   }
 }
 
-fn Flat.search<K: Ordered>(self, keys: [K], key: K, hash: u64) -> Search {
+fn Flat.search<K: Ordered>(self, keys: [K], key: K, hash: Hash) -> Search {
   claim if @has_tags_for(keys, key, hash) { result.is_right(@positions[..@size], keys, key) }
   claim result.comparisons <= @size
 
   var comparisons: Size = 0
   for rank in 0..Int(@size) {
-    if @tags[rank] != tag_of(hash) { continue }
+    if @tags[rank] != hash.tag { continue }
     comparisons += 1
     position = @positions[rank]
     if keys[position] == key { return Search { position, rank, comparisons } }
@@ -123,10 +125,10 @@ fn Flat.search<K: Ordered>(self, keys: [K], key: K, hash: u64) -> Search {
   Search { position: none, rank: @size, comparisons }
 }
 
-fn Flat.push(edit self, position: Position, hash: u64) {
+fn Flat.push(edit self, position: Position, hash: Hash) {
   require @size < flat_capacity
 
-  @tags[@size] = tag_of(hash)
+  @tags[@size] = hash.tag
   @positions[@size] = position
   @size += 1
 }
@@ -157,7 +159,7 @@ fn Flat.to_tree<K: Ordered>(self, keys: [K]) -> Tree {
   root
 }
 
-fn Flat.of_tree(root: Tree, hashes: [u64]) -> Flat {
+fn Flat.of_tree(root: Tree, hashes: [Hash]) -> Flat {
   proved require root.is_balanced()
   claim result.positions[..result.size] == root.positions() and result.has_tags_of(hashes)
 
@@ -197,24 +199,24 @@ pub spec fn Bucket.is_sound<K: Ordered>(self, keys: [K]) -> Bool {
 }
 
 // Every tag comes from its entry's hash.
-pub spec fn Bucket.has_tags_of(self, hashes: [u64]) -> Bool {
+pub spec fn Bucket.has_tags_of(self, hashes: [Hash]) -> Bool {
   if self is :flat(flat) { flat.has_tags_of(hashes) } else { true }
 }
 
-spec fn Flat.has_tags_of(self, hashes: [u64]) -> Bool {
+spec fn Flat.has_tags_of(self, hashes: [Hash]) -> Bool {
   every rank in 0..@size {
-    @positions[rank] < hashes.size and @tags[rank] == tag_of(hashes[@positions[rank]])
+    @positions[rank] < hashes.size and @tags[rank] == hashes[@positions[rank]].tag
   }
 }
 
 // No tag would make a search pass over this key.
-pub spec fn Bucket.has_tags_for<K: Ordered>(self, keys: [K], key: K, hash: u64) -> Bool {
+pub spec fn Bucket.has_tags_for<K: Ordered>(self, keys: [K], key: K, hash: Hash) -> Bool {
   if self is :flat(flat) { flat.has_tags_for(keys, key, hash) } else { true }
 }
 
-spec fn Flat.has_tags_for<K: Ordered>(self, keys: [K], key: K, hash: u64) -> Bool {
+spec fn Flat.has_tags_for<K: Ordered>(self, keys: [K], key: K, hash: Hash) -> Bool {
   every rank in 0..@size {
-    @positions[rank] < keys.size and (keys[@positions[rank]] != key or @tags[rank] == tag_of(hash))
+    @positions[rank] < keys.size and (keys[@positions[rank]] != key or @tags[rank] == hash.tag)
   }
 }
 

@@ -3,7 +3,7 @@ type Tag = u8 where it < 3
 
 test "a bucket is a tree only while it's crowded, and finds its keys either way" (tags: [Tag; 12]) {
   keys = [5, 11, 0, 7, 3, 9, 1, 10, 4, 8, 2, 6]
-  hashes = tags.map(tag => u64(tag) << 56)
+  hashes = tags.map(tag => Hash { low: 0, tag })
   var bucket = Bucket.empty()
 
   for added, hash in hashes {
@@ -17,7 +17,7 @@ test "a bucket is a tree only while it's crowded, and finds its keys either way"
   }
 }
 
-fn expect_holds(bucket: Bucket, keys: [Int], hashes: [u64], start: Int, end: Int) {
+fn expect_holds(bucket: Bucket, keys: [Int], hashes: [Hash], start: Int, end: Int) {
   expect bucket.size() == end - start
   expect (bucket is :tree(_)) == (end - start > 8)
   for at, key in keys {

@@ -3,7 +3,7 @@
 // The buckets hold only positions, so growing or rehashing builds new buckets and never moves a
 // key. This module decides nothing: its caller supplies the hashes, and says when to grow.
 
-import ./bucket { Bucket, is_logarithmic, searches_are_logarithmic }
+import ./bucket { Bucket, Hash, is_logarithmic, searches_are_logarithmic }
 import ./tree { Position, Search }
 
 // This and every later count of buckets is a power of two, so that a mask chooses a bucket.
@@ -11,7 +11,7 @@ pub const first_bucket_count = 4
 
 pub type KeyIndex<K: Key + Ordered + Owned> {
   pub readonly keys: List<K>,
-  pub readonly hashes: List<u64>,
+  pub readonly hashes: List<Hash>,
   pub readonly buckets: List<Bucket>,
   // The number of entries that are in crowded buckets.
   pub readonly crowded: Size,
@@ -31,7 +31,7 @@ pub fn KeyIndex.new() -> KeyIndex<K> {
   }
 }
 
-pub fn KeyIndex.search(self, key: K, hash: u64) -> Search {
+pub fn KeyIndex.search(self, key: K, hash: Hash) -> Search {
   proved require @is_consistent()
   claim if @fits(key, hash) {
     result.is_right(@buckets[@home(hash)].positions(), @keys, key)
@@ -49,7 +49,7 @@ pub fn KeyIndex.search(self, key: K, hash: u64) -> Search {
 }
 
 // The number of entries in the bucket that a hash leads to.
-pub fn KeyIndex.bucket_size(self, hash: u64) -> Size {
+pub fn KeyIndex.bucket_size(self, hash: Hash) -> Size {
   proved require @buckets.size > 0
 
   @buckets[@home(hash)].size()
@@ -75,7 +75,7 @@ pub fn KeyIndex.max_comparisons(self) -> Int {
 }
 
 // Adds a key that isn't here yet, at the end of the list.
-pub fn KeyIndex.push(edit self, take key: K, hash: u64) {
+pub fn KeyIndex.push(edit self, take key: K, hash: Hash) {
   proved require @is_valid() and not @keys.has(key)
   claim @is_valid() and @buckets.size == old @buckets.size
   claim @keys == old @keys + [old key] and @hashes == old @hashes + [hash]
@@ -87,7 +87,7 @@ pub fn KeyIndex.push(edit self, take key: K, hash: u64) {
 }
 
 // Removes a key and returns its position, which the last key then takes.
-pub fn KeyIndex.swap_remove(edit self, key: K, hash: u64) -> Position? {
+pub fn KeyIndex.swap_remove(edit self, key: K, hash: Hash) -> Position? {
   proved require @is_valid() and @fits(key, hash)
   claim @is_valid() and @buckets.size == old @buckets.size
   claim if result is some(position) {
@@ -122,7 +122,7 @@ pub fn KeyIndex.grow(edit self) {
 }
 
 // Gives each key a new hash, and keeps the number of buckets.
-pub fn KeyIndex.rehash(edit self, take hashes: List<u64>) {
+pub fn KeyIndex.rehash(edit self, take hashes: List<Hash>) {
   require hashes.size == @keys.size
   proved require @is_valid()
   claim @is_valid() and @buckets.size == old @buckets.size
@@ -182,11 +182,11 @@ fn KeyIndex.unlink(edit self, home: Size, rank: Size) {
   if was_flooded and not bucket.is_flooded() { @flooded_buckets -= 1 }
 }
 
-fn KeyIndex.home(self, hash: u64) -> Size {
+fn KeyIndex.home(self, hash: Hash) -> Size {
   proved require @buckets.size > 0
   claim result < @buckets.size
 
-  Int(hash & u64(@buckets.size - 1))
+  Int(hash.low) & (@buckets.size - 1)
 }
 
 fn empty_buckets(count: Size) -> List<Bucket> { List.filled_by(count, _ => Bucket.empty()) }
@@ -224,7 +224,7 @@ spec fn KeyIndex.is_linked(self, position: Position) -> Bool {
 }
 
 // If the key is here, this is its hash.
-pub spec fn KeyIndex.fits(self, key: K, hash: u64) -> Bool {
+pub spec fn KeyIndex.fits(self, key: K, hash: Hash) -> Bool {
   every position, stored in @keys { stored != key or @hashes.get(position) == hash }
 }
 
