@@ -8,7 +8,16 @@ pub type Position = u32
 
 pub type Tree = leaf | branch(Box<Node>)
 
-pub type Node { left: Tree, position: Position, right: Tree, height: Size, size: Size }
+// A node takes 32 bytes, so it never straddles two cache lines.
+pub type Node {
+  left: Tree,
+  right: Tree,
+  position: Position,
+  height: u8,
+  // Only an item of a slice can be prefetched, so this stands in for the node. It's never read.
+  prefetch_target: [u8; 1] = [0],
+  size: Size,
+}
 
 // What a search found. `rank` is where the key is in the bucket, or else where it belongs.
 pub data Search { position: Position?, rank: Size, comparisons: Size }
@@ -42,6 +51,8 @@ pub fn Tree.search<K: Ordered>(self, keys: [K], key: K) -> Search {
     invariant candidate == @positions().get(end)
     decreases rest.height()
 
+    node.left.prefetch(keys)
+    node.right.prefetch(keys)
     comparisons += 1
     if keys[node.position] < key {
       rank += node.left.size() + 1
@@ -55,6 +66,14 @@ pub fn Tree.search<K: Ordered>(self, keys: [K], key: K) -> Search {
   position = candidate else return Search { position: none, rank, comparisons }
   comparisons += 1
   Search { position: if keys[position] == key { position } else { none }, rank, comparisons }
+}
+
+// Starts to load what a search would read if it came this way, while it waits for the key above.
+inline fn Tree.prefetch<K>(self, keys: [K]) {
+  :branch(node) = self else return
+  keys.prefetch(node.position)
+  if node.left is :branch(child) { child.prefetch_target.prefetch(0) }
+  if node.right is :branch(child) { child.prefetch_target.prefetch(0) }
 }
 
 pub fn Tree.at(self, rank: Size) -> Position {
@@ -195,7 +214,7 @@ fn Tree.rotate_right(edit self) {
 fn Node.lean(self) -> Int { @right.height() - @left.height() }
 
 fn Node.recount(edit self) {
-  @height = max(@left.height(), @right.height()) + 1
+  @height = u8(max(@left.height(), @right.height()) + 1)
   @size = @left.size() + 1 + @right.size()
 }
 
