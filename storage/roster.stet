@@ -157,3 +157,8 @@ proof fn removing_a_bit(mask: u32, slot: Slot) {
   claim after.count_ones() == mask.count_ones() - Int(has_bit(mask, slot)) by bits
   claim every at in 0..12 { has_bit(after, at) == has_bit(mask, at + Int(at >= slot)) } by bits
 }
+
+pub proof fn slots_have_one_owner(roster: Roster, lane: Lane, slot: Slot) {
+  require roster.owns(lane, slot)
+  claim every other: Lane { roster.owns(other, slot) == (other == lane) } by bits
+}

@@ -1,0 +1,245 @@
+// Four buckets that share the twelve slots of one 64-byte cache line.
+//
+// A bucket that doesn't fit *spills*. Its entries are then kept elsewhere, and in their place it
+// has one entry, with tag 0, whose position says where. Either way its entries stay in the order
+// that they came, so spilling changes neither a search's comparisons nor the shape of a later tree.
+
+import masks
+import ./bucket { flat_capacity }
+import ./roster { Lane, Roster, Slot, slot_count, slots_have_one_owner }
+import ./tree { Position, Search }
+
+pub type Group { tags: [u8; slot_count], roster: Roster, positions: [Position; slot_count] }
+
+pub fn Group.empty() -> Group {
+  claim result.is_well_formed()
+  claim every lane: Lane { not result.is_spilled(lane) and result.is_empty(lane) }
+
+  Group { tags: [0; slot_count], roster: Roster.empty(), positions: [0; slot_count] }
+}
+
+pub fn Group.is_spilled(self, lane: Lane) -> Bool { @roster.is_spilled(lane) }
+
+// How many of a bucket's entries are in the group, which is all of them or none.
+pub fn Group.packed_size(self, lane: Lane) -> Size {
+  claim if @is_well_formed() { result <= flat_capacity }
+
+  if @is_spilled(lane) { 0 } else { @roster.size_of(lane) }
+}
+
+pub fn Group.free_slots(self) -> Int { slot_count - @roster.used() }
+
+pub fn Group.has_room(self, lane: Lane) -> Bool {
+  @free_slots() > 0 and @roster.size_of(lane) < flat_capacity
+}
+
+// An entry's rank is its slot.
+pub inline fn Group.search<K: Equal>(self, lane: Lane, keys: [K], key: K, tag: u8) -> Search {
+  proved require not @is_spilled(lane)
+  claim result.comparisons <= @packed_size(lane)
+  claim if result.position is some(position) {
+    keys.get(position) == key
+      and @has(lane, position, tag)
+      and @has_at(lane, result.rank, position, tag)
+      and result.comparisons >= 1
+  } else {
+    every position: Position { not @has(lane, position, tag) or keys.get(position) != key }
+  }
+
+  var slots = @slots_tagged(lane, tag), comparisons: Size = 0
+  while slots != 0 {
+    invariant comparisons + slots.count_ones() <= @roster.size_of(lane)
+    invariant every slot in 0..slot_count {
+      is_candidate = @roster.owns(lane, slot) and @tags[slot] == tag
+      if has_bit(slots, slot) {
+        is_candidate
+      } else {
+        not is_candidate or keys.get(@positions[slot]) != key
+      }
+    }
+
+    decreases slots
+
+    slot = masks.first_set_bit(slots)
+    position = @positions[slot]
+    comparisons += 1
+    if key == keys[position] { return Search { position, rank: slot, comparisons } }
+    prove masks.clear_first_set_bit(slots).count_ones() == slots.count_ones() - 1 by bits
+    slots = masks.clear_first_set_bit(slots)
+  }
+
+  Search { position: none, rank: @roster.used(), comparisons }
+}
+
+pub fn Group.push(edit self, lane: Lane, position: Position, tag: u8) {
+  proved require @is_well_formed() and @has_room(lane) and @lacks(lane, position)
+  claim @is_well_formed() and @has_spills_of(old self) and @is_resized(old self, lane, 1)
+  claim every l: Lane, p: Position, t: u8 {
+    @has(l, p, t) == ((old self).has(l, p, t) or (l == lane and p == position and t == tag))
+  }
+
+  spec before = self
+  slot = @roster.used()
+  @roster.push(lane)
+  @positions[slot] = position
+  @tags[slot] = tag
+  proof entries_are_in_slots(before)
+  proof entries_are_in_slots(self)
+}
+
+pub fn Group.remove(edit self, lane: Lane, slot: Slot) {
+  proved require @is_well_formed() and @roster.owns(lane, slot)
+  claim @is_well_formed() and @has_spills_of(old self) and @is_resized(old self, lane, -1)
+  claim every l: Lane, p: Position, t: u8 {
+    @has(l, p, t) == ((old self).has(l, p, t) and not (l == lane and p == old @positions[slot]))
+  }
+
+  spec before = self
+  @roster.remove(slot)
+  close_gap(edit @positions, slot)
+  close_gap(edit @tags, slot)
+  proof slots_have_one_owner(before.roster, lane, slot)
+  prove every l: Lane, p: Position, t: u8 {
+    @has(l, p, t) == (before.has(l, p, t) and not (l == lane and p == before.positions[slot]))
+  } by {
+    was = before.slot_of(l, p, t)
+    now = @slot_of(l, p, t)
+    found_at(self, l, was - Int(was > slot), p, t)
+    found_at(before, l, now + Int(now >= slot), p, t)
+  }
+}
+
+// Records that an entry has moved to another position. This reads no key.
+pub fn Group.move(edit self, lane: Lane, tag: u8, from: Position, to: Position) {
+  proved require @is_well_formed() and @lacks(lane, to)
+  claim @is_well_formed() and @has_spills_of(old self)
+  claim every l: Lane, p: Position, t: u8 {
+    stayed = (old self).has(l, p, t) and not (l == lane and p == from)
+    @has(l, p, t) == (stayed or (l == lane and p == to and t == tag))
+  }
+
+  spec before = self
+  slot = @find(lane, from, tag)
+  @positions[slot] = to
+  proof slots_have_one_owner(@roster, lane, slot)
+  proof entries_are_in_slots(before)
+  proof entries_are_in_slots(self)
+}
+
+inline fn Group.find(self, lane: Lane, position: Position, tag: u8) -> Slot {
+  claim @has_at(lane, result, position, tag)
+
+  var slots = @slots_tagged(lane, tag)
+  while slots != 0 {
+    invariant every slot in 0..slot_count {
+      if has_bit(slots, slot) { @roster.owns(lane, slot) and @tags[slot] == tag }
+    }
+
+    decreases slots
+
+    slot = masks.first_set_bit(slots)
+    if @positions[slot] == position { return slot }
+    slots = masks.clear_first_set_bit(slots)
+  }
+
+  panic("an entry isn't in the bucket that its hash leads to")
+}
+
+inline fn Group.slots_tagged(self, lane: Lane, tag: u8) -> u64 {
+  claim result.count_ones() <= @roster.size_of(lane)
+  claim every slot in 0..slot_count {
+    has_bit(result, slot) == (@roster.owns(lane, slot) and @tags[slot] == tag)
+  }
+
+  tagged = masks.bitmask_x16(slot => slot < slot_count and @tags[slot] == tag)
+  proof intersecting(@roster.slots_of(lane), tagged)
+  @roster.slots_of(lane) & tagged
+}
+
+// Every item is written, since a loop that began at the gap would end in a mispredicted branch.
+fn close_gap<T: Plain>(edit items: [T; slot_count], gap: Slot) {
+  claim every at: Slot {
+    at == slot_count - 1 or identical(items[at], (old items)[at + Int(at >= gap)])
+  }
+
+  for at in 0..slot_count - 1 {
+    items[at] = if at < gap { items[at] } else { items[at + 1] }
+  }
+}
+
+// The claims above are written in terms of these definitions.
+
+pub spec fn Group.has(self, lane: Lane, position: Position, tag: u8) -> Bool {
+  opaque
+  @has_at(lane, @slot_of(lane, position, tag), position, tag)
+}
+
+pub spec fn Group.has_at(self, lane: Lane, slot: Int, position: Position, tag: u8) -> Bool {
+  0 <= slot < slot_count
+    and @roster.owns(lane, slot)
+    and @positions[slot] == position
+    and @tags[slot] == tag
+}
+
+// The slot that has this entry, if there is one.
+spec fn Group.slot_of(self, lane: Lane, position: Position, tag: u8) -> Int {
+  opaque
+
+  claim every slot: Slot {
+    if @has_at(lane, slot, position, tag) { @has_at(lane, result, position, tag) }
+  }
+
+  range_list(0, slot_count).find_where(slot => @has_at(lane, slot, position, tag)) else 0
+}
+
+pub spec fn Group.lacks(self, lane: Lane, position: Position) -> Bool {
+  every tag: u8 { not @has(lane, position, tag) }
+}
+
+pub spec fn Group.is_empty(self, lane: Lane) -> Bool {
+  every position: Position, tag: u8 { not @has(lane, position, tag) }
+}
+
+pub spec fn Group.has_spills_of(self, before: Group) -> Bool {
+  every lane: Lane { @is_spilled(lane) == before.is_spilled(lane) }
+}
+
+// One lane has gained this many slots, and the others have as many as before.
+spec fn Group.is_resized(self, before: Group, lane: Lane, change: Int) -> Bool {
+  @free_slots() == before.free_slots() - change and every other: Lane {
+    @roster.size_of(other) == before.roster.size_of(other) + if other == lane { change } else { 0 }
+  }
+}
+
+// No lane has more than 8 entries, or the same position twice.
+pub spec fn Group.is_well_formed(self) -> Bool {
+  opaque
+  (every lane: Lane { @roster.size_of(lane) <= flat_capacity })
+    and every lane: Lane, i: Slot, j: Slot {
+      if i != j and @roster.owns(lane, i) and @roster.owns(lane, j) {
+        @positions[i] != @positions[j]
+      }
+    }
+}
+
+proof fn found_at(group: Group, lane: Lane, slot: Int, position: Position, tag: u8) {
+  claim if group.has_at(lane, slot, position, tag) { group.has(lane, position, tag) }
+}
+
+proof fn entries_are_in_slots(group: Group) {
+  claim every lane: Lane, slot: Slot {
+    if group.roster.owns(lane, slot) { group.has(lane, group.positions[slot], group.tags[slot]) }
+  }
+
+  claim every lane: Lane, position: Position, tag: u8 {
+    if group.has(lane, position, tag) {
+      group.has_at(lane, group.slot_of(lane, position, tag), position, tag)
+    }
+  }
+}
+
+proof fn intersecting(a: u64, b: u64) {
+  require a < 1 << 32
+  claim (a & b).count_ones() <= a.count_ones() by bits
+  claim every at in 0..12 { has_bit(a & b, at) == (has_bit(a, at) and has_bit(b, at)) } by bits
+}
