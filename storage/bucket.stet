@@ -23,12 +23,12 @@ pub fn Hash.of(bits: u64) -> Hash { Hash { low: u32.wrap(bits), tag: u8(bits >> 
 pub type Bucket = flat(Flat) | tree(Tree)
 
 pub type Flat {
-  size: FlatSize = 0,
-  tags: [u8; flat_capacity] = [0; flat_capacity],
-  positions: [Position; flat_capacity] = [0; flat_capacity],
+  pub readonly size: FlatSize = 0,
+  pub readonly tags: [u8; flat_capacity] = [0; flat_capacity],
+  pub readonly positions: [Position; flat_capacity] = [0; flat_capacity],
 }
 
-type FlatSize = u8 where it <= flat_capacity
+pub type FlatSize = u8 where it <= flat_capacity
 
 pub fn Bucket.empty() -> Bucket { :flat(Flat {}) }
 
@@ -74,7 +74,7 @@ pub fn Bucket.add<K: Ordered>(edit self, keys: [K], position: Position, hash: Ha
 
   match edit self {
     :tree(root) => root.add(keys, position)
-    :flat(flat) if flat.size < flat_capacity => flat.push(position, hash)
+    :flat(flat) if flat.size < flat_capacity => flat.push(position, hash.tag)
     :flat(flat) => {
       var root = flat.to_tree(keys)
       root.add(keys, position)
@@ -125,10 +125,15 @@ fn Flat.search<K: Ordered>(self, keys: [K], key: K, hash: Hash) -> Search {
   Search { position: none, rank: @size, comparisons }
 }
 
-fn Flat.push(edit self, position: Position, hash: Hash) {
-  require @size < flat_capacity
+pub fn Flat.empty() -> Flat { Flat {} }
 
-  @tags[@size] = hash.tag
+pub fn Flat.push(edit self, position: Position, tag: u8) {
+  require @size < flat_capacity
+  claim every p: Position, t: u8 {
+    @has(p, t) == ((old self).has(p, t) or (p == position and t == tag))
+  }
+
+  @tags[@size] = tag
   @positions[@size] = position
   @size += 1
 }
@@ -166,7 +171,7 @@ fn Flat.of_tree(root: Tree, hashes: [Hash]) -> Flat {
   var flat = Flat {}
   for rank in 0..root.size() {
     position = root.at(rank)
-    flat.push(position, hashes[position])
+    flat.push(position, hashes[position].tag)
   }
 
   flat
@@ -184,6 +189,16 @@ pub spec fn Bucket.positions(self) -> [Position] {
 
 pub spec fn Bucket.tags(self) -> [u8] {
   if self is :flat(flat) { flat.tags[..flat.size] } else { [] }
+}
+
+pub spec fn Flat.has(self, position: Position, tag: u8) -> Bool {
+  any rank in 0..@size { @positions[rank] == position and @tags[rank] == tag }
+}
+
+pub spec fn Flat.has_no_repeats(self) -> Bool {
+  every j in 0..@size {
+    every i in 0..j { @positions[i] != @positions[j] }
+  }
 }
 
 pub spec fn Bucket.is_well_formed(self) -> Bool {

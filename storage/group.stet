@@ -5,8 +5,8 @@
 // that they came, so spilling changes neither a search's comparisons nor the shape of a later tree.
 
 import masks
-import ./bucket { flat_capacity }
-import ./roster { Lane, Roster, Slot, slot_count, slots_have_one_owner }
+import ./bucket { Flat, flat_capacity }
+import ./roster { Lane, Roster, Slot, lane_count, slot_count, slots_have_one_owner }
 import ./tree { Position, Search }
 
 pub type Group { tags: [u8; slot_count], roster: Roster, positions: [Position; slot_count] }
@@ -72,8 +72,9 @@ pub inline fn Group.search<K: Equal>(self, lane: Lane, keys: [K], key: K, tag: u
 }
 
 pub fn Group.push(edit self, lane: Lane, position: Position, tag: u8) {
-  proved require @is_well_formed() and @has_room(lane) and @lacks(lane, position)
-  claim @is_well_formed() and @has_spills_of(old self) and @is_resized(old self, lane, 1)
+  require @has_room(lane)
+  proved require @is_well_formed() and @lacks(lane, position)
+  claim @is_well_formed() and @has_spills_of(old self)
   claim every l: Lane, p: Position, t: u8 {
     @has(l, p, t) == ((old self).has(l, p, t) or (l == lane and p == position and t == tag))
   }
@@ -89,7 +90,7 @@ pub fn Group.push(edit self, lane: Lane, position: Position, tag: u8) {
 
 pub fn Group.remove(edit self, lane: Lane, slot: Slot) {
   proved require @is_well_formed() and @roster.owns(lane, slot)
-  claim @is_well_formed() and @has_spills_of(old self) and @is_resized(old self, lane, -1)
+  claim @is_well_formed() and @has_spills_of(old self)
   claim every l: Lane, p: Position, t: u8 {
     @has(l, p, t) == ((old self).has(l, p, t) and not (l == lane and p == old @positions[slot]))
   }
@@ -123,6 +124,94 @@ pub fn Group.move(edit self, lane: Lane, tag: u8, from: Position, to: Position) 
   @positions[slot] = to
   proof slots_have_one_owner(@roster, lane, slot)
   proof entries_are_in_slots(before)
+  proof entries_are_in_slots(self)
+}
+
+// Where a spilled bucket is kept.
+pub fn Group.spill_index(self, lane: Lane) -> u32 {
+  claim not @lacks(lane, result)
+
+  slot = @roster.first_slot(lane)
+  proof found_at(self, lane, slot, @positions[slot], @tags[slot])
+  @positions[slot]
+}
+
+// Which bucket should spill when this lane has no room for another entry. A spilled bucket is
+// slower to search, so it's the smallest that would free a slot.
+pub fn Group.lane_to_spill(self, lane: Lane) -> Lane {
+  proved require not @is_spilled(lane)
+  claim not @is_spilled(result)
+
+  if @packed_size(lane) == flat_capacity { return lane }
+  var choice = lane, least = slot_count
+  for other in 0..lane_count {
+    size = @packed_size(other) + Int(other == lane)
+    if 1 < size < least { (choice, least) = (other, size) }
+  }
+
+  choice
+}
+
+// Takes out a bucket's entries, and records the index where the caller will keep them.
+pub fn Group.spill(edit self, lane: Lane, index: u32) -> Flat {
+  proved require @is_well_formed() and not @is_spilled(lane)
+  claim @is_well_formed() and @is_spilled(lane) and @differs_only_in(lane, old self)
+  claim every p: Position, t: u8 { @has(lane, p, t) == (p == index and t == 0) }
+  claim every p: Position, t: u8 { result.has(p, t) == (old self).has(lane, p, t) }
+  claim result.has_no_repeats()
+
+  var flat = Flat.empty()
+  while @roster.size_of(lane) > 0 {
+    invariant @is_well_formed() and not @is_spilled(lane) and @differs_only_in(lane, old self)
+    invariant every p: Position, t: u8 {
+      (old self).has(lane, p, t) == (flat.has(p, t) or @has(lane, p, t))
+    }
+
+    invariant flat.has_no_repeats()
+      and every rank in 0..flat.size { @lacks(lane, flat.positions[rank]) }
+    decreases @roster.size_of(lane)
+
+    slot = @roster.first_slot(lane)
+    proof entries_are_in_slots(self)
+    prove every t: u8 { @has(lane, @positions[slot], t) == (t == @tags[slot]) }
+    flat.push(@positions[slot], @tags[slot])
+    @remove(lane, slot)
+  }
+
+  prove @is_empty(lane) by { entries_are_in_slots(self) }
+  @push(lane, index, 0)
+  @toggle_spilled(lane)
+  flat
+}
+
+// Takes back a spilled bucket's entries.
+pub fn Group.unspill(edit self, lane: Lane, flat: Flat) {
+  require flat.size <= @free_slots() + 1
+  proved require @is_well_formed() and @is_spilled(lane) and flat.has_no_repeats()
+  proved require every p: Position { @lacks(lane, p) or p == @spill_index(lane) }
+  claim @is_well_formed() and not @is_spilled(lane) and @differs_only_in(lane, old self)
+  claim every p: Position, t: u8 { @has(lane, p, t) == flat.has(p, t) }
+
+  @remove(lane, @roster.first_slot(lane))
+  @toggle_spilled(lane)
+  for rank in 0..Int(flat.size) {
+    invariant @is_well_formed() and not @is_spilled(lane) and @differs_only_in(lane, old self)
+    invariant every p: Position, t: u8 {
+      @has(lane, p, t) == any at in 0..rank { flat.positions[at] == p and flat.tags[at] == t }
+    }
+
+    @push(lane, flat.positions[rank], flat.tags[rank])
+  }
+}
+
+fn Group.toggle_spilled(edit self, lane: Lane) {
+  proved require @is_well_formed()
+  claim @is_well_formed()
+  claim every l: Lane { @is_spilled(l) == ((old self).is_spilled(l) != (l == lane)) }
+  claim every l: Lane, p: Position, t: u8 { @has(l, p, t) == (old self).has(l, p, t) }
+
+  proof entries_are_in_slots(self)
+  @roster.toggle_spilled(lane)
   proof entries_are_in_slots(self)
 }
 
@@ -204,11 +293,9 @@ pub spec fn Group.has_spills_of(self, before: Group) -> Bool {
   every lane: Lane { @is_spilled(lane) == before.is_spilled(lane) }
 }
 
-// One lane has gained this many slots, and the others have as many as before.
-spec fn Group.is_resized(self, before: Group, lane: Lane, change: Int) -> Bool {
-  @free_slots() == before.free_slots() - change and every other: Lane {
-    @roster.size_of(other) == before.roster.size_of(other) + if other == lane { change } else { 0 }
-  }
+pub spec fn Group.differs_only_in(self, lane: Lane, before: Group) -> Bool {
+  (every l: Lane { l == lane or @is_spilled(l) == before.is_spilled(l) })
+    and every l: Lane, p: Position, t: u8 { l == lane or @has(l, p, t) == before.has(l, p, t) }
 }
 
 // No lane has more than 8 entries, or the same position twice.
