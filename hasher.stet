@@ -17,6 +17,6 @@ pub fn Hasher.reseed(edit self, seed: u64) {
 
 // Mixing spreads hashes that differ in only a few bits. The seed goes in as well, so that a new one
 // moves the keys even if the caller's function ignores it.
-pub fn Hasher.hash(self, key: K) -> Hash {
+pub inline fn Hasher.hash(self, key: K) -> Hash {
   Hash.of(splitmix.mix(@function(key, @seed) ^ @mixed_seed))
 }

@@ -138,7 +138,7 @@ pub fn SturdyMap.get_or_insert<K: Key + Ordered + Owned + Copy, V: Owned>(
 }
 
 // Removes a key, and returns its value.
-pub fn SturdyMap.remove(edit self, key: K) -> V? {
+pub inline fn SturdyMap.remove(edit self, key: K) -> V? {
   claim identical(result, (old self).value_of(key)) and @value_of(key) is none
   claim every other: K {
     other == key or identical(@value_of(other), (old self).value_of(other))
@@ -152,23 +152,25 @@ pub fn SturdyMap.remove(edit self, key: K) -> V? {
 
 // How full and how crowded the table is. This takes constant time.
 pub fn SturdyMap.load(self) -> Load {
-  claim result.entries == @keys().size and result.buckets == @index.buckets.size
-  claim result.crowded == @index.buckets.sum(each => if each.size() > 8 { each.size() } else { 0 })
+  claim result.entries == @keys().size and result.buckets == 4 * @index.groups.size
+  claim not @index.has_packed_bucket_above(8)
+    and result.crowded
+      == @index.spills.sum(each => if each.bucket.size() > 8 { each.bucket.size() } else { 0 })
 
-  Load { entries: @size(), buckets: @index.buckets.size, crowded: @index.crowded }
+  Load { entries: @size(), buckets: @index.bucket_count(), crowded: @index.crowded }
 }
 
 // The spare seeds that are left, and the reseeds that have failed. This takes constant time.
 pub fn SturdyMap.reseeding(self) -> Reseeding { @seeds.reseeding() }
 
-// Reports the map's state, and each remedy with the reason for it. This visits every bucket.
+// Reports the map's state, and each remedy with the reason for it. This may visit every bucket.
 pub fn SturdyMap.health(self) -> Health {
   claim (result.diagnosis == :chance) == @may_be_chance()
   claim if @has_bucket_above(64) { result.diagnosis is not none }
 
   Health {
     load: @load(),
-    trees: @index.buckets.count(each => each is :tree(_)),
+    trees: @index.tree_count(),
     max_comparisons: @index.max_comparisons(),
     reseeding: @reseeding(),
     diagnosis: @diagnosis(),
@@ -180,6 +182,7 @@ pub fn SturdyMap.health(self) -> Health {
 fn SturdyMap.add(edit self, take key: K, hash: Hash, take value: V) {
   proved require hash == @hasher.hash(key) and not @keys().has(key)
   claim @keys() == old @keys() + [old key] and identical(@values(), old @values() + [old value])
+  claim @obeys_growth_rule(old self) and @obeys_reseed_limit(old self) and @answers_floods(old self)
 
   @index.push(key, hash)
   @values.push(value)
@@ -219,7 +222,11 @@ fn SturdyMap.reseed(edit self) -> Outcome {
   :reseeded(@load(), helped, LargestBucket { before, after })
 }
 
-fn SturdyMap.diagnosis(self) -> Cause? { diagnose(@load(), @index.flooded_buckets, @reseeding()) }
+fn SturdyMap.diagnosis(self) -> Cause? {
+  claim @has_bucket_above(64) == (@index.flooded_buckets > 0)
+
+  diagnose(@load(), @index.flooded_buckets, @reseeding())
+}
 
 // Hashes text by SipHash-1-3, so that nobody can choose colliding keys without knowing the seed.
 pub fn hash_text(key: Text, seed: u64) -> u64 { siphash.siphash13(sip_key(seed), 0, key.bytes) }
@@ -288,7 +295,8 @@ pub spec fn SturdyMap.may_be_chance(self) -> Bool {
 }
 
 pub spec fn SturdyMap.has_bucket_above(self, limit: Int) -> Bool {
-  any each in @index.buckets { each.size() > limit }
+  opaque
+  @index.has_bucket_above(limit)
 }
 
 spec fn SturdyMap.has_largest_bucket(self, size: Int) -> Bool {

@@ -30,8 +30,6 @@ pub type Flat {
 
 pub type FlatSize = u8 where it <= flat_capacity
 
-pub fn Bucket.empty() -> Bucket { :flat(Flat {}) }
-
 pub fn Bucket.size(self) -> Size {
   match self {
     :flat(flat) => flat.size
@@ -253,5 +251,12 @@ pub proof fn searches_are_logarithmic<K: Ordered>(bucket: Bucket, keys: [K]) {
   if bucket is :tree(root) {
     pigeonhole_in_range(root.positions(), position => Int(position), 0, keys.size)
     height_is_logarithmic(root)
+  }
+}
+
+pub proof fn flat_lists_its_entries(flat: Flat) {
+  claim every rank in 0..flat.size { flat.has(flat.positions[rank], flat.tags[rank]) }
+  claim every position: Position, tag: u8 {
+    if flat.has(position, tag) { flat.positions[..flat.size].has(position) }
   }
 }

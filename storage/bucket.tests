@@ -4,7 +4,7 @@ type Tag = u8 where it < 3
 test "a bucket is a tree only while it's crowded, and finds its keys either way" (tags: [Tag; 12]) {
   keys = [5, 11, 0, 7, 3, 9, 1, 10, 4, 8, 2, 6]
   hashes = tags.map(tag => Hash { low: 0, tag })
-  var bucket = Bucket.empty()
+  var bucket = Bucket.flat(Flat.empty())
 
   for added, hash in hashes {
     bucket.add(keys, u32(added), hash)

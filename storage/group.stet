@@ -27,6 +27,13 @@ pub fn Group.packed_size(self, lane: Lane) -> Size {
   if @is_spilled(lane) { 0 } else { @roster.size_of(lane) }
 }
 
+pub fn Group.largest_packed_size(self) -> Size {
+  claim every lane: Lane { @packed_size(lane) <= result }
+  claim if @is_well_formed() { result <= flat_capacity }
+
+  max(max(@packed_size(0), @packed_size(1)), max(@packed_size(2), @packed_size(3)))
+}
+
 pub fn Group.free_slots(self) -> Int { slot_count - @roster.used() }
 
 pub fn Group.has_room(self, lane: Lane) -> Bool {

@@ -1,95 +1,144 @@
 // A dense list of distinct keys, and a table of buckets that finds each key's position in it.
 //
 // The buckets hold only positions, so growing or rehashing builds new buckets and never moves a
-// key. This module decides nothing: its caller supplies the hashes, and says when to grow.
+// key. Nearly all are packed into groups. The few that don't fit there, which include every tree,
+// spill into a list. This module decides nothing: its caller supplies the hashes, and says when to
+// grow.
 
-import ./bucket { Bucket, Hash, is_logarithmic, searches_are_logarithmic }
+import hint
+import ./bucket {
+  Bucket, Hash, flat_capacity, flat_lists_its_entries, is_logarithmic, searches_are_logarithmic,
+}
+import ./group { Group }
+import ./roster { Lane, lane_count }
 import ./tree { Position, Search }
 
-// This and every later count of buckets is a power of two, so that a mask chooses a bucket.
-pub const first_bucket_count = 4
+// How many entries ahead a rebuild starts to load their groups.
+const prefetch_distance = 16
 
 pub type KeyIndex<K: Key + Ordered + Owned> {
   pub readonly keys: List<K>,
   pub readonly hashes: List<Hash>,
-  pub readonly buckets: List<Bucket>,
+  // Their number is a power of two, so that a mask chooses one.
+  pub readonly groups: List<Group>,
+  pub readonly spills: List<Spill>,
   // The number of entries that are in crowded buckets.
   pub readonly crowded: Size,
   // This is counted as entries come and go, so that a diagnosis needn't visit every bucket.
   pub readonly flooded_buckets: Size,
 }
 
+// Which bucket a hash leads to.
+pub data Home { group: u32, lane: Lane }
+
+pub data Spill { home: Home, bucket: Bucket }
+
 pub fn KeyIndex.new() -> KeyIndex<K> {
-  claim result.is_valid() and result.keys.is_empty() and result.buckets.size == first_bucket_count
+  claim result.is_valid() and result.keys.is_empty() and result.bucket_count() == 4
 
   KeyIndex {
     keys: [],
     hashes: [],
-    buckets: empty_buckets(first_bucket_count),
+    groups: [Group.empty()],
+    spills: [],
     crowded: 0,
     flooded_buckets: 0,
   }
 }
 
-pub fn KeyIndex.search(self, key: K, hash: Hash) -> Search {
+pub fn KeyIndex.bucket_count(self) -> Size { @groups.size * lane_count }
+
+pub fn KeyIndex.tree_count(self) -> Size { @spills.count(spill => spill.bucket is :tree(_)) }
+
+pub inline fn KeyIndex.search(self, key: K, hash: Hash) -> Search {
   proved require @is_consistent()
-  claim if @fits(key, hash) {
-    result.is_right(@buckets[@home(hash)].positions(), @keys, key)
-  }
-
   claim if @is_valid() and @fits(key, hash) {
-    if result.position is some(position) { @keys.get(position) == key } else { not @keys.has(key) }
+    if result.position is some(position) {
+      @keys.get(position) == key
+        and @has_at(@home(hash), result.rank, position)
+        and result.comparisons >= 1
+    } else {
+      not @keys.has(key)
+    }
   }
 
-  claim result.comparisons <= @buckets[@home(hash)].max_comparisons()
+  claim every limit: Int {
+    if @is_searched_within(limit) { result.comparisons <= limit }
+  }
+
   claim is_logarithmic(result.comparisons, @keys.size)
 
-  proof searches_are_logarithmic(@buckets[@home(hash)], @keys)
-  @buckets[@home(hash)].search(@keys, key, hash)
+  home = @home(hash)
+  group = @groups[home.group]
+  if group.is_spilled(home.lane) {
+    hint.cold_path()
+    bucket = @spills[group.spill_index(home.lane)].bucket
+    proof searches_are_logarithmic(bucket, @keys)
+    return bucket.search(@keys, key, hash)
+  }
+
+  group.search(home.lane, @keys, key, hash.tag)
 }
 
 // The number of entries in the bucket that a hash leads to.
 pub fn KeyIndex.bucket_size(self, hash: Hash) -> Size {
-  proved require @buckets.size > 0
+  proved require @groups.size > 0
 
-  @buckets[@home(hash)].size()
+  home = @home(hash)
+  group = @groups[home.group]
+  if not group.is_spilled(home.lane) { return group.packed_size(home.lane) }
+  @spills[group.spill_index(home.lane)].bucket.size()
 }
 
-// The number of entries in the largest bucket. This visits every bucket.
+// The number of entries in the largest bucket. This may visit every bucket.
 pub fn KeyIndex.largest_bucket(self) -> Size {
-  claim every bucket in @buckets { bucket.size() <= result }
-  claim result == 0 or any bucket in @buckets { bucket.size() == result }
+  proved require @is_consistent()
+  claim @has_bucket_above(result - 1) and not @has_bucket_above(result)
 
-  var most: Size = 0
-  for bucket in @buckets { most = max(most, bucket.size()) }
+  var most = @largest_packed_bucket()
+  for spill in @spills { most = max(most, spill.bucket.size()) }
   most
 }
 
 // An upper bound on the comparisons of any search.
 pub fn KeyIndex.max_comparisons(self) -> Int {
-  claim every bucket in @buckets { bucket.max_comparisons() <= result }
+  proved require @is_consistent()
+  claim @is_searched_within(result)
 
-  var most = 0
-  for bucket in @buckets { most = max(most, bucket.max_comparisons()) }
+  var most: Int = @largest_packed_bucket()
+  for spill in @spills { most = max(most, spill.bucket.max_comparisons()) }
+  most
+}
+
+fn KeyIndex.largest_packed_bucket(self) -> Size {
+  proved require @is_consistent()
+  claim @has_packed_bucket_above(result - 1) and not @has_packed_bucket_above(result)
+
+  var most: Size = 0
+  for group in @groups {
+    most = max(most, group.largest_packed_size())
+    if most == flat_capacity { break }
+  }
+
   most
 }
 
 // Adds a key that isn't here yet, at the end of the list.
-pub fn KeyIndex.push(edit self, take key: K, hash: Hash) {
+pub inline fn KeyIndex.push(edit self, take key: K, hash: Hash) {
   proved require @is_valid() and not @keys.has(key)
-  claim @is_valid() and @buckets.size == old @buckets.size
+  claim @is_valid() and @groups.size == old @groups.size
   claim @keys == old @keys + [old key] and @hashes == old @hashes + [hash]
 
   position = Position.of(@keys.size) else panic("a map can't hold more than 2^32 entries")
   @keys.push(key)
   @hashes.push(hash)
-  @link(position)
+  @link(position, hash)
 }
 
 // Removes a key and returns its position, which the last key then takes.
-pub fn KeyIndex.swap_remove(edit self, key: K, hash: Hash) -> Position? {
+pub inline fn KeyIndex.swap_remove(edit self, key: K, hash: Hash) -> Position? {
   proved require @is_valid() and @fits(key, hash)
-  claim @is_valid() and @buckets.size == old @buckets.size
+  claim @is_valid() and @groups.size == old @groups.size
   claim if result is some(position) {
     (old @keys).get(position) == key
       and is_swap_removal(old @keys, @keys, position)
@@ -98,66 +147,92 @@ pub fn KeyIndex.swap_remove(edit self, key: K, hash: Hash) -> Position? {
     not @keys.has(key) and identical(self, old self)
   }
 
+  @groups.prefetch(@home(try @hashes.last()).group)
   search = @search(key, hash)
   position = try search.position
-  @unlink(@home(hash), search.rank)
-
-  last = @keys.size - 1
-  if position != last {
-    rank = @search(@keys[last], @hashes[last]).rank
-    @buckets[@home(@hashes[last])].set(rank, position)
-  }
-
-  _ = @keys.swap_remove(position)
-  _ = @hashes.swap_remove(position)
+  @unlink(@home(hash), search.rank, position)
+  @fill_gap(position)
   position
 }
 
 pub fn KeyIndex.grow(edit self) {
   proved require @is_valid()
-  claim @is_valid() and @buckets.size == 2 * old @buckets.size
+  claim @is_valid() and @groups.size == 2 * old @groups.size
   claim @keys == old @keys and @hashes == old @hashes
 
-  @rebuild(@buckets.size * 2)
+  @rebuild(@groups.size * 2)
 }
 
 // Gives each key a new hash, and keeps the number of buckets.
 pub fn KeyIndex.rehash(edit self, take hashes: List<Hash>) {
   require hashes.size == @keys.size
   proved require @is_valid()
-  claim @is_valid() and @buckets.size == old @buckets.size
+  claim @is_valid() and @groups.size == old @groups.size
   claim @keys == old @keys and @hashes == old hashes
 
   @hashes = hashes
-  @rebuild(@buckets.size)
+  @rebuild(@groups.size)
 }
 
-fn KeyIndex.rebuild(edit self, bucket_count: Size) {
-  proved require @has_sound_lists() and bucket_count > 0
-  claim @is_valid() and @buckets.size == bucket_count
+fn KeyIndex.rebuild(edit self, group_count: Size) {
+  proved require @has_sound_lists() and group_count > 0
+  claim @is_valid() and @groups.size == group_count
   claim @keys == old @keys and @hashes == old @hashes
 
-  @buckets = empty_buckets(bucket_count)
+  // The old table is reused, so that two are never in memory at once.
+  @groups.clear()
+  @groups.grow_to(group_count, Group.empty())
+  @spills.clear()
   @crowded = 0
   @flooded_buckets = 0
   for position in 0..@keys.size {
-    invariant @is_consistent() and @buckets.size == bucket_count
+    invariant @is_consistent() and @groups.size == group_count
     invariant every other: Position { @is_linked(other) == (other < position) }
 
-    @link(Position(position))
+    if @hashes.get(position + prefetch_distance) is some(later) {
+      @groups.prefetch(@home(later).group)
+    }
+
+    @link(Position(position), @hashes[position])
   }
 }
 
-fn KeyIndex.link(edit self, position: Position) {
-  proved require @is_consistent() and position < @keys.size and not @is_linked(position)
-  claim @is_consistent() and @buckets.size == old @buckets.size
-  claim @keys == old @keys and @hashes == old @hashes
+inline fn KeyIndex.link(edit self, position: Position, hash: Hash) {
+  proved require @is_consistent() and @hashes.get(position) == hash and not @is_linked(position)
+  claim @is_consistent() and @has_lists_of(old self)
   claim every other: Position {
     @is_linked(other) == (other == position or (old self).is_linked(other))
   }
 
-  hash = @hashes[position]
-  edit bucket = @buckets[@home(hash)]
+  home = @home(hash)
+  if not @is_spilled(home) and not @groups[home.group].has_room(home.lane) {
+    @spill(Home { ..home, lane: @groups[home.group].lane_to_spill(home.lane) })
+  }
+
+  if @is_spilled(home) { @link_spilled(position, hash) } else { @link_packed(position, hash) }
+}
+
+fn KeyIndex.link_packed(edit self, position: Position, hash: Hash) {
+  proved require @is_consistent() and @hashes.get(position) == hash and not @is_linked(position)
+  proved require not @is_spilled(@home(hash))
+  claim @is_consistent() and @has_lists_of(old self)
+  claim every other: Position {
+    @is_linked(other) == (other == position or (old self).is_linked(other))
+  }
+
+  home = @home(hash)
+  @groups[home.group].push(home.lane, position, hash.tag)
+}
+
+fn KeyIndex.link_spilled(edit self, position: Position, hash: Hash) {
+  proved require @is_consistent() and @hashes.get(position) == hash and not @is_linked(position)
+  proved require @is_spilled(@home(hash))
+  claim @is_consistent() and @has_lists_of(old self)
+  claim every other: Position {
+    @is_linked(other) == (other == position or (old self).is_linked(other))
+  }
+
+  edit bucket = @spills[@spill_index(@home(hash))].bucket
   was_crowded = bucket.crowded()
   was_flooded = bucket.is_flooded()
   bucket.add(@keys, position, hash)
@@ -165,31 +240,163 @@ fn KeyIndex.link(edit self, position: Position) {
   if bucket.is_flooded() and not was_flooded { @flooded_buckets += 1 }
 }
 
-fn KeyIndex.unlink(edit self, home: Size, rank: Size) {
-  proved require @is_consistent() and home < @buckets.size and rank < @buckets[home].size()
-  claim @is_consistent() and @buckets.size == old @buckets.size
-  claim @keys == old @keys and @hashes == old @hashes
+inline fn KeyIndex.unlink(edit self, home: Home, rank: Size, position: Position) {
+  proved require @is_consistent() and @has_at(home, rank, position)
+  claim @is_consistent() and @has_lists_of(old self)
   claim every other: Position {
-    @is_linked(other)
-      == (other != (old @buckets)[home].positions()[rank] and (old self).is_linked(other))
+    @is_linked(other) == (other != position and (old self).is_linked(other))
   }
 
-  edit bucket = @buckets[home]
+  if @is_spilled(home) {
+    index = @spill_index(home)
+    @unlink_spilled(index, rank)
+    @unspill_if_it_fits(index)
+  } else {
+    @groups[home.group].remove(home.lane, rank)
+  }
+}
+
+fn KeyIndex.unlink_spilled(edit self, index: u32, rank: Size) {
+  proved require @is_consistent() and index < @spills.size and rank < @spills[index].bucket.size()
+  claim @is_consistent() and @has_lists_of(old self)
+  claim every other: Position {
+    @is_linked(other)
+      == (other != (old @spills)[index].bucket.positions()[rank] and (old self).is_linked(other))
+  }
+
+  spec removed = @spills[index].bucket.positions()[rank]
+  prove removed < @hashes.size and @home(@hashes[removed]) == @spills[index].home
+  edit bucket = @spills[index].bucket
   was_crowded = bucket.crowded()
   was_flooded = bucket.is_flooded()
   bucket.remove(@hashes, rank)
+  prove not bucket.positions().has(removed)
   @crowded -= was_crowded - bucket.crowded()
   if was_flooded and not bucket.is_flooded() { @flooded_buckets -= 1 }
 }
 
-fn KeyIndex.home(self, hash: Hash) -> Size {
-  proved require @buckets.size > 0
-  claim result < @buckets.size
+// Drops an entry that has been unlinked, and moves the last entry to its position.
+inline fn KeyIndex.fill_gap(edit self, position: Position) {
+  proved require @is_consistent() and position < @keys.size
+  proved require every other: Position {
+    @is_linked(other) == (other < @keys.size and other != position)
+  }
 
-  Int(hash.low) & (@buckets.size - 1)
+  claim @is_valid() and @groups.size == old @groups.size
+  claim is_swap_removal(old @keys, @keys, position)
+  claim is_swap_removal(old @hashes, @hashes, position)
+
+  last = Position(@keys.size - 1)
+  if position != last {
+    hash = @hashes[last]
+    home = @home(hash)
+    if @is_spilled(home) {
+      edit bucket = @spills[@spill_index(home)].bucket
+      bucket.set(bucket.search(@keys, @keys[last], hash).rank, position)
+    } else {
+      @groups[home.group].move(home.lane, hash.tag, last, position)
+    }
+  }
+
+  _ = @keys.swap_remove(position)
+  _ = @hashes.swap_remove(position)
 }
 
-fn empty_buckets(count: Size) -> List<Bucket> { List.filled_by(count, _ => Bucket.empty()) }
+fn KeyIndex.spill(edit self, home: Home) {
+  proved require @is_consistent() and home.group < @groups.size and not @is_spilled(home)
+  claim @is_consistent() and @has_lists_of(old self)
+  claim every position: Position { @is_linked(position) == (old self).is_linked(position) }
+
+  spec before = self
+  flat = @groups[home.group].spill(home.lane, u32(@spills.size))
+  proof flat_lists_its_entries(flat)
+  spill = Spill { home, bucket: :flat(flat) }
+  prove every rank in 0..flat.size {
+    before.groups[home.group].has(home.lane, flat.positions[rank], flat.tags[rank])
+  }
+
+  prove every position in spill.bucket.positions() {
+    position < @hashes.size and @home(@hashes[position]) == home
+  }
+
+  prove spill.bucket.is_sound(@keys) and spill.bucket.has_tags_of(@hashes)
+  prove every position: Position {
+    spill.bucket.positions().has(position)
+      == (before.is_linked(position) and @home(@hashes[position]) == home)
+  }
+
+  @spills.push(spill)
+  prove @spills[before.spills.size].home == home
+}
+
+// Without this, keys that came and went would leave more and more of the buckets spilled.
+fn KeyIndex.unspill_if_it_fits(edit self, index: u32) {
+  proved require @is_consistent()
+  claim @is_consistent() and @has_lists_of(old self)
+  claim every position: Position { @is_linked(position) == (old self).is_linked(position) }
+
+  home = @spills[index].home
+  :flat(flat) = @spills[index].bucket else return
+  if flat.size > @groups[home.group].free_slots() + 1 { return }
+  spec before = self
+  spec entries = flat
+  proof flat_lists_its_entries(flat)
+  prove every position: Position, tag: u8 {
+    flat.has(position, tag)
+      == (before.is_linked(position)
+        and @home(@hashes[position]) == home
+        and @hashes[position].tag == tag)
+  }
+
+  @groups[home.group].unspill(home.lane, flat)
+  _ = @spills.swap_remove(index)
+  if @spills.get(index) is some(moved) {
+    @groups[moved.home.group].move(moved.home.lane, 0, u32(@spills.size), index)
+  }
+
+  prove is_swap_removal(before.spills, @spills, index)
+  prove every at, spill in before.spills {
+    at == index or identical(spill, @spills[if at == @spills.size { index } else { at }])
+  }
+
+  prove every at, group in @groups {
+    every lane: Lane {
+      group.is_spilled(lane) == (before.groups[at].is_spilled(lane) and not home.is_at(at, lane))
+    }
+  }
+
+  prove every at, group in @groups {
+    every lane: Lane, position: Position, tag: u8 {
+      if not group.is_spilled(lane) {
+        group.has(lane, position, tag)
+          == if home.is_at(at, lane) {
+            entries.has(position, tag)
+          } else {
+            before.groups[at].has(lane, position, tag)
+          }
+      }
+    }
+  }
+
+  prove @has_sound_spills()
+  prove @has_sound_groups()
+}
+
+fn KeyIndex.home(self, hash: Hash) -> Home {
+  proved require @groups.size > 0
+  claim result.group < @groups.size
+
+  Home { group: (hash.low / lane_count) & u32.wrap(@groups.size - 1), lane: hash.low % lane_count }
+}
+
+fn KeyIndex.is_spilled(self, home: Home) -> Bool { @groups[home.group].is_spilled(home.lane) }
+
+fn KeyIndex.spill_index(self, home: Home) -> u32 {
+  proved require @is_consistent() and home.group < @groups.size and @is_spilled(home)
+  claim result < @spills.size and @spills[result].home == home
+
+  @groups[home.group].spill_index(home.lane)
+}
 
 // The claims above are written in terms of these definitions.
 
@@ -201,14 +408,11 @@ pub spec fn KeyIndex.is_valid(self) -> Bool {
 // All that makes an index valid, except that some keys may not be in a bucket yet.
 pub spec fn KeyIndex.is_consistent(self) -> Bool {
   @has_sound_lists()
-    and @buckets.size > 0
-    and @crowded == @buckets.sum(bucket => bucket.crowded())
-    and @flooded_buckets == @buckets.count(bucket => bucket.is_flooded())
-    and every home, bucket in @buckets {
-      bucket.is_sound(@keys)
-        and bucket.has_tags_of(@hashes)
-        and every position in bucket.positions() { @home(@hashes[position]) == home }
-    }
+    and @groups.size > 0
+    and @crowded == @spills.sum(spill => spill.bucket.crowded())
+    and @flooded_buckets == @spills.count(spill => spill.bucket.is_flooded())
+    and @has_sound_groups()
+    and @has_sound_spills()
 }
 
 spec fn KeyIndex.has_sound_lists(self) -> Bool {
@@ -217,10 +421,81 @@ spec fn KeyIndex.has_sound_lists(self) -> Bool {
   }
 }
 
+// Each lane has only the entries that belong there, or else the index of its own spill.
+spec fn KeyIndex.has_sound_groups(self) -> Bool {
+  every at, group in @groups {
+    group.is_well_formed() and every lane: Lane, position: Position, tag: u8 {
+      if group.has(lane, position, tag) {
+        if group.is_spilled(lane) {
+          position < @spills.size and @spills[position].home.is_at(at, lane)
+        } else {
+          position < @hashes.size
+            and @hashes[position].tag == tag
+            and @home(@hashes[position]).is_at(at, lane)
+        }
+      }
+    }
+  }
+}
+
+// Each spill has only the entries that belong there, and is the only one for its lane.
+spec fn KeyIndex.has_sound_spills(self) -> Bool {
+  every index, spill in @spills {
+    spill.home.group < @groups.size
+      and @is_spilled(spill.home)
+      and spill.bucket.is_sound(@keys)
+      and spill.bucket.has_tags_of(@hashes)
+      and (every position in spill.bucket.positions() {
+        position < @hashes.size and @home(@hashes[position]) == spill.home
+      })
+      and every earlier in 0..index { @spills[earlier].home != spill.home }
+  }
+}
+
+spec fn Home.is_at(self, group: Int, lane: Lane) -> Bool { @group == group and @lane == lane }
+
 spec fn KeyIndex.is_linked(self, position: Position) -> Bool {
-  position < @hashes.size
-    and @buckets.size > 0
-    and @buckets[@home(@hashes[position])].positions().has(position)
+  if position >= @hashes.size or @groups.size == 0 { return false }
+  hash = @hashes[position]
+  home = @home(hash)
+  if not @is_spilled(home) {
+    return @groups[home.group].has(home.lane, position, hash.tag)
+  }
+
+  any spill in @spills {
+    spill.home == home and spill.bucket.positions().has(position)
+  }
+}
+
+// This is the entry that a search of this bucket gave this rank.
+pub spec fn KeyIndex.has_at(self, home: Home, rank: Size, position: Position) -> Bool {
+  if home.group >= @groups.size or position >= @hashes.size { return false }
+  if @is_spilled(home) {
+    return any spill in @spills {
+      spill.home == home and spill.bucket.positions().get(rank) == position
+    }
+  }
+
+  (group, tag) = (@groups[home.group], @hashes[position].tag)
+  group.has(home.lane, position, tag) and group.has_at(home.lane, rank, position, tag)
+}
+
+spec fn KeyIndex.has_lists_of(self, before: KeyIndex<K>) -> Bool {
+  @keys == before.keys and @hashes == before.hashes and @groups.size == before.groups.size
+}
+
+pub spec fn KeyIndex.has_bucket_above(self, limit: Int) -> Bool {
+  @has_packed_bucket_above(limit) or any spill in @spills { spill.bucket.size() > limit }
+}
+
+pub spec fn KeyIndex.has_packed_bucket_above(self, limit: Int) -> Bool {
+  any group in @groups { group.largest_packed_size() > limit }
+}
+
+// No bucket takes more comparisons than this to search.
+pub spec fn KeyIndex.is_searched_within(self, limit: Int) -> Bool {
+  not @has_packed_bucket_above(limit)
+    and every spill in @spills { spill.bucket.max_comparisons() <= limit }
 }
 
 // If the key is here, this is its hash.
