@@ -10,12 +10,11 @@
 
 pub module
 
-import siphash
-import splitmix
 import ./hasher { Hasher }
 import ./health
 import ./history { History }
 import ./policy { diagnose }
+import ./seeded_siphash
 import ./seeds { Seeds }
 import ./storage/bucket { Hash, flat_capacity, is_logarithmic }
 import ./storage/key_index { KeyIndex }
@@ -229,20 +228,13 @@ fn SturdyMap.diagnosis(self) -> Cause? {
 }
 
 // Hashes text by SipHash-1-3, so that nobody can choose colliding keys without knowing the seed.
-pub fn hash_text(key: Text, seed: u64) -> u64 { siphash.siphash13(sip_key(seed), 0, key.bytes) }
+pub fn hash_text(key: Text, seed: u64) -> u64 { seeded_siphash.hash(key.bytes, seed) }
 
 // Hashes bytes as `hash_text` does.
-pub fn hash_bytes(key: List<u8>, seed: u64) -> u64 { siphash.siphash13(sip_key(seed), 0, key) }
+pub fn hash_bytes(key: List<u8>, seed: u64) -> u64 { seeded_siphash.hash(key, seed) }
 
 // An Int can be its own hash, since no two are alike and the map mixes in the seed.
 pub fn hash_int(key: Int, _seed: u64) -> u64 { u64.wrap(key) }
-
-fn sip_key(seed: u64) -> [u8; 16] {
-  var key = [u8(0); 16]
-  key.store_le64(0, seed)
-  key.store_le64(8, splitmix.mix(seed))
-  key
-}
 
 // The claims above are written in terms of these definitions. They repeat the policy's numbers on
 // purpose, so that a slip in policy.stet can't change both.
