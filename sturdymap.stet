@@ -214,7 +214,7 @@ fn SturdyMap.reseed(edit self) -> Outcome {
 
   before = @index.largest_bucket()
   @hasher.reseed(@seeds.take_spare())
-  @index.rehash(@index.keys.map(key => @hasher.hash(key)))
+  @index.rehash(key => @hasher.hash(key))
   after = @index.largest_bucket()
   helped = @load().is_well_spread(after)
   if not helped { @seeds.count_failure() }

@@ -53,8 +53,9 @@ pub inline fn Group.search<K: Equal>(self, lane: Lane, keys: [K], key: K, tag: u
     every position: Position { not @has(lane, position, tag) or keys.get(position) != key }
   }
 
-  var slots = @slots_tagged(lane, tag), comparisons: Size = 0
+  var slots = @slots_tagged(lane, tag), comparisons = 0
   while slots != 0 {
+    invariant 0 <= comparisons <= 64 - slots.count_ones()
     invariant comparisons + slots.count_ones() <= @roster.size_of(lane)
     invariant every slot in 0..slot_count {
       is_candidate = @roster.owns(lane, slot) and @tags[slot] == tag
@@ -247,7 +248,9 @@ inline fn Group.slots_tagged(self, lane: Lane, tag: u8) -> u64 {
     has_bit(result, slot) == (@roster.owns(lane, slot) and @tags[slot] == tag)
   }
 
-  tagged = masks.bitmask_x16(slot => slot < slot_count and @tags[slot] == tag)
+  var row = [u8(0); 16]
+  row[..slot_count].copy_from(@tags)
+  tagged = masks.bitmask_x16(slot => row[slot] == tag)
   proof intersecting(@roster.slots_of(lane), tagged)
   @roster.slots_of(lane) & tagged
 }

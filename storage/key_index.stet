@@ -164,13 +164,12 @@ pub fn KeyIndex.grow(edit self) {
 }
 
 // Gives each key a new hash, and keeps the number of buckets.
-pub fn KeyIndex.rehash(edit self, take hashes: List<Hash>) {
-  require hashes.size == @keys.size
+pub fn KeyIndex.rehash(edit self, hash: pure fn(K) -> Hash) {
   proved require @is_valid()
   claim @is_valid() and @groups.size == old @groups.size
-  claim @keys == old @keys and @hashes == old hashes
+  claim @keys == old @keys and every position, key in @keys { @hashes.get(position) == hash(key) }
 
-  @hashes = hashes
+  for position, key in @keys { @hashes[position] = hash(key) }
   @rebuild(@groups.size)
 }
 
@@ -179,9 +178,9 @@ fn KeyIndex.rebuild(edit self, group_count: Size) {
   claim @is_valid() and @groups.size == group_count
   claim @keys == old @keys and @hashes == old @hashes
 
-  // The old table is reused, so that two are never in memory at once.
-  @groups.clear()
-  @groups.grow_to(group_count, Group.empty())
+  // The old table is freed first, so that two are never in memory at once.
+  @groups = []
+  @groups = List.filled(group_count, Group.empty())
   @spills.clear()
   @crowded = 0
   @flooded_buckets = 0
@@ -205,7 +204,12 @@ inline fn KeyIndex.link(edit self, position: Position, hash: Hash) {
   }
 
   home = @home(hash)
-  if not @is_spilled(home) and not @groups[home.group].has_room(home.lane) {
+  if not @is_spilled(home) and @groups[home.group].has_room(home.lane) {
+    return @link_packed(position, hash)
+  }
+
+  hint.cold_path()
+  if not @is_spilled(home) {
     @spill(Home { ..home, lane: @groups[home.group].lane_to_spill(home.lane) })
   }
 
@@ -248,6 +252,7 @@ inline fn KeyIndex.unlink(edit self, home: Home, rank: Size, position: Position)
   }
 
   if @is_spilled(home) {
+    hint.cold_path()
     index = @spill_index(home)
     @unlink_spilled(index, rank)
     @unspill_if_it_fits(index)
@@ -291,6 +296,7 @@ inline fn KeyIndex.fill_gap(edit self, position: Position) {
     hash = @hashes[last]
     home = @home(hash)
     if @is_spilled(home) {
+      hint.cold_path()
       edit bucket = @spills[@spill_index(home)].bucket
       bucket.set(bucket.search(@keys, @keys[last], hash).rank, position)
     } else {

@@ -47,7 +47,7 @@ test "growing splits crowded buckets" {
 
 test "rehashing spreads keys over the same number of buckets" {
   var index = index_of(20, _ => hash_to(0))
-  index.rehash(List.filled_by(20, key => hash_to(key)))
+  index.rehash(key => hash_to(key))
   expect index.bucket_count() == 4 and index.crowded == 0
   expect_finds_all(index, key => hash_to(key))
 }
@@ -61,7 +61,7 @@ test "the count of flooded buckets follows additions, removals and rebuilds" {
   expect index.flooded_buckets == 1
   index.grow()
   expect index.flooded_buckets == 0 and index.largest_bucket() == 64
-  index.rehash(List.filled(129, hash_to(0)))
+  index.rehash(_ => hash_to(0))
   expect index.flooded_buckets == 1 and index.largest_bucket() == 129
 }
 
@@ -115,7 +115,7 @@ test "it gives the plain index's answers" (homes: Homes, first_seed: u8, steps: 
       :rehash => {
         seed += 1
         plain.hashes = plain.keys.map(key => poor_hash(key, seed, homes))
-        index.rehash(plain.hashes)
+        index.rehash(key => poor_hash(key, seed, homes))
         plain.rebuild(plain.buckets.size)
       }
     }
