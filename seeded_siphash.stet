@@ -3,8 +3,6 @@
 // The four words of its state are kept in two vectors. That takes fewer instructions and registers
 // than std's version, so the processor can start on one lookup while the last waits for memory.
 
-import hint
-import siphash
 import splitmix
 
 type Pair = [u64; 2]
@@ -18,25 +16,19 @@ const finishing_mark: Pair = [0, 0xff]
 const first_only: Pair = [0xffff_ffff_ffff_ffff, 0]
 const second_only: Pair = [0, 0xffff_ffff_ffff_ffff]
 
+// Hashes eight zeros followed by the bytes. Without the zeros, callers' hashes would change.
 pub simd fn hash(bytes: [u8], seed: u64) -> u64 {
-  if bytes.size < 8 { return hash_by_std(bytes, seed) }
-
   var state = State.new(seed, splitmix.mix(seed))
   state.absorb(0)
   for at in 0..bytes.size / 8 { state.absorb(bytes.load_le64(at * 8)) }
-
-  // The bytes that are left over end the input, so one load of its last eight gets them all.
-  rest = (bytes.load_le64(bytes.size - 8) >> 8) >> (56 - 8 * (bytes.size % 8))
-  state.absorb(rest | (u64(8 + bytes.size) <<% 56))
+  state.absorb(leftover(bytes) | (u64(8 + bytes.size) <<% 56))
   state.finish()
 }
 
-fn hash_by_std(bytes: [u8], seed: u64) -> u64 {
-  hint.no_inline()
-  var key = [u8(0); 16]
-  key.store_le64(0, seed)
-  key.store_le64(8, splitmix.mix(seed))
-  siphash.siphash13(key, 0, bytes)
+// The bytes after the last whole word.
+inline fn leftover(bytes: [u8]) -> u64 {
+  if bytes.size < 8 { return bytes.load_le64_padded() }
+  (bytes.load_le64(bytes.size - 8) >> 8) >> (56 - 8 * (bytes.size % 8))
 }
 
 inline fn State.new(key_low: u64, key_high: u64) -> State {

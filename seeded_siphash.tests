@@ -1,4 +1,5 @@
 import random
+import siphash
 
 fn plain_hash(bytes: [u8], seed: u64) -> u64 {
   var key = [u8(0); 16]

@@ -55,6 +55,7 @@ pub inline fn Group.search<K: Equal>(self, lane: Lane, keys: [K], key: K, tag: u
 
   var slots = @slots_tagged(lane, tag), comparisons = 0
   while slots != 0 {
+    // This removes the guard on the count, so that a caller who ignores it pays nothing.
     invariant 0 <= comparisons <= 64 - slots.count_ones()
     invariant comparisons + slots.count_ones() <= @roster.size_of(lane)
     invariant every slot in 0..slot_count {

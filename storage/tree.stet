@@ -3,6 +3,10 @@
 // It stores positions in the map's list of keys, and not the keys. Only a search compares keys. It
 // returns a rank, which counts the smaller keys, and every edit finds its place by that rank.
 
+// A smaller tree than this is likely to be in the cache already, and prefetching would slow it
+// down.
+const prefetch_threshold = 4096
+
 // Where an entry is in the map's lists of keys, hashes and values.
 pub type Position = u32
 
@@ -38,6 +42,7 @@ pub fn Tree.search<K: Ordered>(self, keys: [K], key: K) -> Search {
   claim result.is_right(@positions(), keys, key)
   claim result.comparisons <= @height() + 1
 
+  is_large = @size() > prefetch_threshold
   var rest: read Tree = self
   var rank: Size = 0, comparisons: Size = 0
   var candidate: Position? = none
@@ -51,8 +56,11 @@ pub fn Tree.search<K: Ordered>(self, keys: [K], key: K) -> Search {
     invariant candidate == @positions().get(end)
     decreases rest.height()
 
-    node.left.prefetch(keys)
-    node.right.prefetch(keys)
+    if is_large {
+      node.left.prefetch(keys)
+      node.right.prefetch(keys)
+    }
+
     comparisons += 1
     if keys[node.position] < key {
       rank += node.left.size() + 1
