@@ -204,7 +204,6 @@ pub fn Group.unspill(edit self, lane: Lane, flat: Flat) {
   @remove(lane, @roster.first_slot(lane))
   @toggle_spilled(lane)
   for rank in 0..Int(flat.size) {
-    invariant @is_well_formed() and not @is_spilled(lane) and @differs_only_in(lane, old self)
     invariant every p: Position, t: u8 {
       @has(lane, p, t) == any at in 0..rank { flat.positions[at] == p and flat.tags[at] == t }
     }
@@ -219,9 +218,7 @@ fn Group.toggle_spilled(edit self, lane: Lane) {
   claim every l: Lane { @is_spilled(l) == ((old self).is_spilled(l) != (l == lane)) }
   claim every l: Lane, p: Position, t: u8 { @has(l, p, t) == (old self).has(l, p, t) }
 
-  proof entries_are_in_slots(self)
   @roster.toggle_spilled(lane)
-  proof entries_are_in_slots(self)
 }
 
 inline fn Group.find(self, lane: Lane, position: Position, tag: u8) -> Slot {
@@ -252,7 +249,6 @@ inline fn Group.slots_tagged(self, lane: Lane, tag: u8) -> u64 {
   var row = [u8(0); 16]
   row[..slot_count].copy_from(@tags)
   tagged = masks.bitmask_x16(slot => row[slot] == tag)
-  proof intersecting(@roster.slots_of(lane), tagged)
   @roster.slots_of(lane) & tagged
 }
 
@@ -334,10 +330,4 @@ proof fn entries_are_in_slots(group: Group) {
       group.has_at(lane, group.slot_of(lane, position, tag), position, tag)
     }
   }
-}
-
-proof fn intersecting(a: u64, b: u64) {
-  require a < 1 << 32
-  claim (a & b).count_ones() <= a.count_ones() by bits
-  claim every at in 0..12 { has_bit(a & b, at) == (has_bit(a, at) and has_bit(b, at)) } by bits
 }

@@ -185,7 +185,6 @@ fn KeyIndex.rebuild(edit self, group_count: Size) {
   @crowded = 0
   @flooded_buckets = 0
   for position in 0..@keys.size {
-    invariant @is_consistent() and @groups.size == group_count
     invariant every other: Position { @is_linked(other) == (other < position) }
 
     if @hashes.get(position + prefetch_distance) is some(later) {

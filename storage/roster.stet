@@ -81,7 +81,6 @@ pub fn Roster.remove(edit self, slot: Slot) {
   @bits = ((@bits & staying) | ((@bits >> 1) & ~staying & 0x07ff_07ff)) - one_slot_in_use
   prove is_tidy(@bits) by bits
   prove every lane: Lane { @follows_removal(before, slot, lane) } by {
-    prove @is_spilled(lane) == before.is_spilled(lane) by bits
     prove @slots_of(lane) == without_bit(before.slots_of(lane), slot) by bits
     removing_a_bit(before.slots_of(lane), slot)
   }
