@@ -29,6 +29,7 @@ pub fn Group.packed_size(self, lane: Lane) -> Size {
 
 pub fn Group.largest_packed_size(self) -> Size {
   claim every lane: Lane { @packed_size(lane) <= result }
+  claim any lane: Lane { @packed_size(lane) == result }
   claim if @is_well_formed() { result <= flat_capacity }
 
   max(max(@packed_size(0), @packed_size(1)), max(@packed_size(2), @packed_size(3)))

@@ -316,6 +316,8 @@ fn KeyIndex.spill(edit self, home: Home) {
   flat = @groups[home.group].spill(home.lane, u32(@spills.size))
   proof flat_lists_its_entries(flat)
   spill = Spill { home, bucket: :flat(flat) }
+
+  // The new bucket is sound, and has just the entries that the lane had.
   prove every rank in 0..flat.size {
     before.groups[home.group].has(home.lane, flat.positions[rank], flat.tags[rank])
   }
@@ -359,6 +361,7 @@ fn KeyIndex.unspill_if_it_fits(edit self, index: u32) {
     @groups[moved.home.group].move(moved.home.lane, 0, u32(@spills.size), index)
   }
 
+  // Only this lane has other entries than before. The last spill has just changed its index.
   prove is_swap_removal(before.spills, @spills, index)
   prove every at, spill in before.spills {
     at == index or identical(spill, @spills[if at == @spills.size { index } else { at }])

@@ -3,8 +3,7 @@
 // It stores positions in the map's list of keys, and not the keys. Only a search compares keys. It
 // returns a rank, which counts the smaller keys, and every edit finds its place by that rank.
 
-// A smaller tree than this is likely to be in the cache already, and prefetching would slow it
-// down.
+// A smaller tree is likely to be in the cache already, so prefetching would only slow it down.
 const prefetch_threshold = 4096
 
 // Where an entry is in the map's lists of keys, hashes and values.
