@@ -31,7 +31,7 @@ The demo shows the reports for a good hash, an unlucky seed and a weak hash: `st
 | `get(key)`, `get_or_insert(key, value)` | Return the value, which you can change in place. |
 | `has(key)`, `size()`, `is_empty()` | Say what's there. |
 | `keys()`, `values()` | Lend the entries as two slices, in an order that doesn't depend on the hashes. |
-| `health()` | Returns the report, which you can print or read as data. It visits every bucket. |
+| `health()` | Returns the report, which you can print or read as data. It may visit every bucket. |
 | `load()`, `reseeding()` | Return the report's main counts in constant time. |
 | `comparisons(key)` | Says how many key comparisons a lookup takes. |
 
@@ -86,11 +86,21 @@ These are rough nanoseconds for each call on a million keys, from bench/main.ste
 
 | Keys | put | hit | miss | remove |
 |-|-:|-:|-:|-:|
-| Int, in the built-in Map | 30 | 55 | 30 | 100 |
-| Int, with `hash_int` | 130 | 60 | 35 | 160 |
-| Int, all with the same hash | 2,800 | 1,700 | 1,600 | 3,600 |
-| Text, in the built-in Map | 170 | 140 | 40 | 240 |
-| Text, with `hash_text` (SipHash) | 270 | 560 | 180 | 560 |
+| Int, in the built-in Map | 25 | 25 | 15 | 40 |
+| Int, with `hash_int` | 35 | 25 | 10 | 50 |
+| Int, all with the same hash | 1,300 | 730 | 610 | 1,500 |
+| Text, in the built-in Map | 110 | 65 | 25 | 100 |
+| Text, with `hash_text` (SipHash) | 85 | 110 | 30 | 150 |
+
+bench/service.stet is closer to a service. It fills a map with a million keys, makes five million mixed calls on keys drawn at random, and empties it. Text keys of 8 to 40 bytes then take about 350 ns a call, mostly waiting for memory.
+
+| Keys | Time | Peak memory of such a map |
+|-|-:|-:|
+| Int, with `hash_int` | 0.35 s | 33 MB |
+| Text, with `hash_text` | 2.2 s | 83 MB |
+| Text, with a weak hash and a flood of 100,000 colliding keys | 3.2 s | 113 MB |
+
+Four buckets share one cache line, so a bucket takes 16 bytes, and an entry takes 5 besides its key and value. The few buckets that don't fit in their line take 64 more, and each entry in a tree takes 32 more.
 
 ## What's proved
 
@@ -102,6 +112,6 @@ These are rough nanoseconds for each call on a million keys, from bench/main.ste
 - If a new key leaves any bucket above 64, and there was a seed that the map could try, then it has either tried it or grown.
 - A reseed counts as a failure exactly when it leaves too many entries crowded or a bucket of more than 32, and the seed never changes again once the count reaches the limit.
 
-The proofs are checked for a map from Text to Int, with a hash that may give any key any value under any seed (proved.stet). They're about calls that return. Some indexes and counts are still checked at run time, and a map panics if it's given more than 2^32 entries.
+The proofs are checked for a map from Text to Int, with a hash that may give any key any value under any seed (proved.stet). They're about calls that return. Some indexes and counts are still checked at run time, as are that a cache line has room for what's put in it, and that an entry which moves is found in its bucket. A map panics if it's given more than 2^32 entries.
 
-Only tested: that the map does grow or reseed in the table's other cases, which cause it names when that isn't chance, the rest of the report's history and wording, and the speed. The tests also compare it with the built-in Map under hashes from good to constant, run a million colliding keys through it, and flood a million ordinary keys with 60,000 colliding ones.
+Only tested: that the map does grow or reseed in the table's other cases, which cause it names when that isn't chance, the rest of the report's history and wording, that `hash_text` and `hash_bytes` are SipHash-1-3, and the speed. The tests also compare it with the built-in Map under hashes from good to constant, compare its packed table with a plain one, run a million colliding keys through it, and flood a million ordinary keys with 60,000 colliding ones.
