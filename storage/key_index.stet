@@ -5,7 +5,6 @@
 // spill into a list. This module decides nothing: its caller supplies the hashes, and says when to
 // grow.
 
-import hint
 import ./bucket {
   Bucket, Hash, flat_capacity, flat_lists_its_entries, is_logarithmic, searches_are_logarithmic,
 }
@@ -71,7 +70,6 @@ pub inline fn KeyIndex.search(self, key: K, hash: Hash) -> Search {
   home = @home(hash)
   group = @groups[home.group]
   if group.is_spilled(home.lane) {
-    hint.cold_path()
     bucket = @spills[group.spill_index(home.lane)].bucket
     proof searches_are_logarithmic(bucket, @keys)
     return bucket.search(@keys, key, hash)
@@ -207,7 +205,6 @@ inline fn KeyIndex.link(edit self, position: Position, hash: Hash) {
     return @link_packed(position, hash)
   }
 
-  hint.cold_path()
   if not @is_spilled(home) {
     @spill(Home { ..home, lane: @groups[home.group].lane_to_spill(home.lane) })
   }
@@ -251,7 +248,6 @@ inline fn KeyIndex.unlink(edit self, home: Home, rank: Size, position: Position)
   }
 
   if @is_spilled(home) {
-    hint.cold_path()
     index = @spill_index(home)
     @unlink_spilled(index, rank)
     @unspill_if_it_fits(index)
@@ -295,7 +291,6 @@ inline fn KeyIndex.fill_gap(edit self, position: Position) {
     hash = @hashes[last]
     home = @home(hash)
     if @is_spilled(home) {
-      hint.cold_path()
       edit bucket = @spills[@spill_index(home)].bucket
       bucket.set(bucket.search(@keys, @keys[last], hash).rank, position)
     } else {
