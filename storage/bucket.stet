@@ -54,6 +54,7 @@ pub fn Bucket.max_comparisons(self) -> Int {
 pub fn Bucket.search<K: Ordered>(self, keys: [K], key: K, hash: Hash) -> Search {
   proved require @is_sound(keys)
   claim if @has_tags_for(keys, key, hash) { result.is_right(@positions(), keys, key) }
+  claim if result.position is none { @belongs_at(keys, result.rank, key) }
   claim result.comparisons <= @max_comparisons()
 
   match self {
@@ -110,6 +111,7 @@ pub fn Bucket.set(edit self, rank: Size, position: Position) {
 
 fn Flat.search<K: Ordered>(self, keys: [K], key: K, hash: Hash) -> Search {
   claim if @has_tags_for(keys, key, hash) { result.is_right(@positions[..@size], keys, key) }
+  claim if result.position is none { result.rank == @size }
   claim result.comparisons <= @size
 
   var comparisons: Size = 0
@@ -209,6 +211,14 @@ pub spec fn Bucket.is_sound<K: Ordered>(self, keys: [K]) -> Bool {
   @is_well_formed()
     and have_distinct_keys(keys, @positions())
     and (self is :flat(_) or are_in_order(keys, @positions()))
+}
+
+// A new key goes at the end of a flat bucket, and just after the smaller keys of a tree.
+pub spec fn Bucket.belongs_at<K: Ordered>(self, keys: [K], rank: Size, key: K) -> Bool {
+  if self is :flat(flat) { return rank == flat.size }
+  rank <= @size() and every at, position in @positions() {
+    position < keys.size and (keys[position] < key) == (at < rank)
+  }
 }
 
 // Every tag comes from its entry's hash.

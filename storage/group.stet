@@ -41,7 +41,7 @@ pub fn Group.has_room(self, lane: Lane) -> Bool {
   @free_slots() > 0 and @roster.size_of(lane) < flat_capacity
 }
 
-// An entry's rank is its slot.
+// An entry's rank is its slot, and a new one would take the first free slot.
 pub inline fn Group.search<K: Equal>(self, lane: Lane, keys: [K], key: K, tag: u8) -> Search {
   proved require not @is_spilled(lane)
   claim result.comparisons <= @packed_size(lane)
@@ -51,7 +51,8 @@ pub inline fn Group.search<K: Equal>(self, lane: Lane, keys: [K], key: K, tag: u
       and @has_at(lane, result.rank, position, tag)
       and result.comparisons >= 1
   } else {
-    every position: Position { not @has(lane, position, tag) or keys.get(position) != key }
+    result.rank == slot_count - @free_slots()
+      and every position: Position { not @has(lane, position, tag) or keys.get(position) != key }
   }
 
   var slots = @slots_tagged(lane, tag), comparisons = 0

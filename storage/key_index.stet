@@ -9,7 +9,7 @@ import ./bucket {
   Bucket, Hash, flat_capacity, flat_lists_its_entries, is_logarithmic, searches_are_logarithmic,
 }
 import ./group { Group }
-import ./roster { Lane, lane_count }
+import ./roster { Lane, lane_count, slot_count }
 import ./tree { Position, Search }
 
 // How many entries ahead a rebuild starts to load their groups.
@@ -51,16 +51,19 @@ pub fn KeyIndex.tree_count(self) -> Size { @spills.count(spill => spill.bucket i
 
 pub inline fn KeyIndex.search(self, key: K, hash: Hash) -> Search {
   proved require @is_consistent()
-  claim if @is_valid() and @fits(key, hash) {
+  claim if @fits(key, hash) {
     if result.position is some(position) {
       @keys.get(position) == key
         and @has_at(@home(hash), result.rank, position)
         and result.comparisons >= 1
     } else {
-      not @keys.has(key)
+      (every position: Position { not @is_linked(position) or @keys[position] != key })
+        and @belongs_at(@home(hash), result.rank, key)
     }
   }
 
+  claim if @is_valid() and @fits(key, hash) { (result.position is not none) == @keys.has(key) }
+  claim result.comparisons <= @max_comparisons_at(@home(hash))
   claim every limit: Int {
     if @is_searched_within(limit) { result.comparisons <= limit }
   }
@@ -481,6 +484,22 @@ pub spec fn KeyIndex.has_at(self, home: Home, rank: Size, position: Position) ->
 
   (group, tag) = (@groups[home.group], @hashes[position].tag)
   group.has(home.lane, position, tag) and group.has_at(home.lane, rank, position, tag)
+}
+
+// A key that isn't in this bucket would take this rank there.
+pub spec fn KeyIndex.belongs_at(self, home: Home, rank: Size, key: K) -> Bool {
+  if @spilled_bucket(home) is some(bucket) { return bucket.belongs_at(@keys, rank, key) }
+  @groups.get(home.group) is some(group) and rank == slot_count - group.free_slots()
+}
+
+// The most comparisons that a search of this one bucket can take.
+pub spec fn KeyIndex.max_comparisons_at(self, home: Home) -> Int {
+  if @spilled_bucket(home) is some(bucket) { return bucket.max_comparisons() }
+  @groups.get(home.group)?.packed_size(home.lane) else 0
+}
+
+spec fn KeyIndex.spilled_bucket(self, home: Home) -> Bucket? {
+  @spills.first_where(spill => spill.home == home)?.bucket
 }
 
 spec fn KeyIndex.has_lists_of(self, before: KeyIndex<K>) -> Bool {
