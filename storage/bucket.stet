@@ -84,6 +84,7 @@ pub fn Bucket.add<K: Ordered>(edit self, keys: [K], position: Position, hash: Ha
 
 pub fn Bucket.remove(edit self, hashes: [Hash], rank: Size) {
   proved require @is_well_formed() and rank < @size()
+  proved require every position in @positions() { position < hashes.size }
   claim @is_well_formed() and @positions() == (old @positions()).without(rank)
   claim if (old self).has_tags_of(hashes) { @has_tags_of(hashes) }
   claim if self is :tree(_) { old self is :tree(_) }
@@ -110,6 +111,7 @@ pub fn Bucket.set(edit self, rank: Size, position: Position) {
 }
 
 fn Flat.search<K: Ordered>(self, keys: [K], key: K, hash: Hash) -> Search {
+  proved require every rank in 0..@size { @positions[rank] < keys.size }
   claim if @has_tags_for(keys, key, hash) { result.is_right(@positions[..@size], keys, key) }
   claim if result.position is none { result.rank == @size }
   claim result.comparisons <= @size
@@ -165,7 +167,8 @@ fn Flat.to_tree<K: Ordered>(self, keys: [K]) -> Tree {
 }
 
 fn Flat.of_tree(root: Tree, hashes: [Hash]) -> Flat {
-  proved require root.is_balanced()
+  proved require root.is_balanced() and root.size() <= flat_capacity
+  proved require every position in root.positions() { position < hashes.size }
   claim result.positions[..result.size] == root.positions() and result.has_tags_of(hashes)
 
   var flat = Flat {}

@@ -87,6 +87,7 @@ pub fn Tree.at(self, rank: Size) -> Position {
   require rank < @size()
   proved require @is_balanced()
   claim result == @positions()[rank]
+  decreases @height()
 
   :branch(node) = self else never
   before = node.left.size()
@@ -104,6 +105,7 @@ pub fn Tree.set(edit self, rank: Size, position: Position) {
   proved require @is_balanced()
   claim @is_balanced() and @height() == old @height()
   claim @positions() == (old @positions()).with_item_at(rank, position)
+  decreases @height()
 
   :branch(node) = edit self else never
   before = node.left.size()
@@ -118,9 +120,10 @@ pub fn Tree.set(edit self, rank: Size, position: Position) {
 
 fn Tree.insert(edit self, rank: Size, position: Position) {
   require rank <= @size()
-  proved require @is_balanced()
+  proved require @is_balanced() and @size() <= 1 << 32
   claim @is_balanced() and 0 <= @height() - old @height() <= 1
   claim @positions() == (old @positions())[..rank] + [position] + (old @positions())[rank..]
+  decreases @height()
 
   :branch(node) = edit self else {
     self = :branch(Box.of(Node { left: :leaf, position, right: :leaf, height: 1, size: 1 }))
@@ -144,6 +147,7 @@ pub fn Tree.add<K: Ordered>(edit self, keys: [K], position: Position) {
   claim @is_balanced() and are_in_order(keys, @positions())
   claim has_gained(old @positions(), @positions(), position)
 
+  proof pigeonhole_in_range(@positions(), each => Int(each), 0, 1 << 32)
   @insert(@search(keys, keys[position]).rank, position)
 }
 
@@ -152,6 +156,7 @@ pub fn Tree.remove(edit self, rank: Size) -> Position {
   proved require @is_balanced()
   claim @is_balanced() and 0 <= old @height() - @height() <= 1
   claim result == (old @positions())[rank] and @positions() == (old @positions()).without(rank)
+  decreases @height()
 
   :branch(node) = edit self else never
   before = node.left.size()
@@ -177,6 +182,7 @@ pub fn Tree.remove(edit self, rank: Size) -> Position {
 // Repairs the root after one of its subtrees has gained or lost an entry.
 fn Tree.rebalance(edit self) {
   proved require self is :branch(root) and root.has_balanced_sides() and -2 <= root.lean() <= 2
+  proved require self is :branch(root) and root.left.size() + root.right.size() < 1 << 56
   claim @is_balanced() and @positions() == old @positions()
   claim if old self is :branch(root) {
     spec taller = max(root.left.height(), root.right.height())
@@ -184,6 +190,8 @@ fn Tree.rebalance(edit self) {
   }
 
   :branch(node) = edit self else return
+  proof height_is_small(node.left)
+  proof height_is_small(node.right)
   if node.lean() > 1 {
     if node.right is :branch(right) and right.lean() < 0 { node.right.rotate_right() }
     @rotate_left()
@@ -196,6 +204,10 @@ fn Tree.rebalance(edit self) {
 }
 
 fn Tree.rotate_left(edit self) {
+  proved require self is :branch(root)
+    and root.right is :branch(right)
+    and fit_under_two_nodes(root.left, right.left, right.right)
+
   :branch(node) = edit self else never
   var raised = replace(edit node.right, :leaf)
   :branch(top) = edit raised else never
@@ -207,6 +219,10 @@ fn Tree.rotate_left(edit self) {
 }
 
 fn Tree.rotate_right(edit self) {
+  proved require self is :branch(root)
+    and root.left is :branch(left)
+    and fit_under_two_nodes(left.left, left.right, root.right)
+
   :branch(node) = edit self else never
   var raised = replace(edit node.left, :leaf)
   :branch(top) = edit raised else never
@@ -221,6 +237,9 @@ fn Tree.rotate_right(edit self) {
 fn Node.lean(self) -> Int { @right.height() - @left.height() }
 
 fn Node.recount(edit self) {
+  proved require max(@left.height(), @right.height()) < 255
+  proved require @left.size() + @right.size() < 1 << 56
+
   @height = u8(max(@left.height(), @right.height()) + 1)
   @size = @left.size() + 1 + @right.size()
 }
@@ -246,6 +265,12 @@ pub spec fn Tree.is_balanced(self) -> Bool {
 }
 
 spec fn Node.has_balanced_sides(self) -> Bool { @left.is_balanced() and @right.is_balanced() }
+
+// However a rotation arranges these, no height or size will overflow.
+spec fn fit_under_two_nodes(a: Tree, b: Tree, c: Tree) -> Bool {
+  max(a.height(), max(b.height(), c.height())) + 2 <= 255
+    and a.size() + b.size() + c.size() + 2 <= 1 << 56
+}
 
 pub spec fn are_in_order<K: Ordered>(keys: [K], positions: [Position]) -> Bool {
   (every position in positions { position < keys.size }) and every j in 0..positions.size {
@@ -286,4 +311,12 @@ pub proof fn height_is_logarithmic(tree: Tree) {
     height_is_logarithmic(node.left)
     height_is_logarithmic(node.right)
   }
+}
+
+// So its height fits in a byte, and a recursion down it can't go deep.
+proof fn height_is_small(tree: Tree) {
+  require tree.is_balanced()
+  claim tree.height() < 114
+
+  height_is_logarithmic(tree)
 }
