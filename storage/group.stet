@@ -6,7 +6,9 @@
 
 import masks
 import ./bucket { Flat, flat_capacity }
-import ./roster { Lane, Roster, Slot, lane_count, slot_count, slots_have_one_owner }
+import ./roster {
+  Lane, Roster, Slot, lane_count, lanes_share_the_used_slots, slot_count, slots_have_one_owner,
+}
 import ./tree { Position, Search }
 
 pub type Group { tags: [u8; slot_count], roster: Roster, positions: [Position; slot_count] }
@@ -44,6 +46,7 @@ pub fn Group.has_room(self, lane: Lane) -> Bool {
 // An entry's rank is its slot, and a new one would take the first free slot.
 pub inline fn Group.search<K: Equal>(self, lane: Lane, keys: [K], key: K, tag: u8) -> Search {
   proved require not @is_spilled(lane)
+  proved require every p: Position { not @has(lane, p, tag) or p < keys.size }
   claim result.comparisons <= @packed_size(lane)
   claim if result.position is some(position) {
     keys.get(position) == key
@@ -73,6 +76,7 @@ pub inline fn Group.search<K: Equal>(self, lane: Lane, keys: [K], key: K, tag: u
 
     slot = masks.first_set_bit(slots)
     position = @positions[slot]
+    proof found_at(self, lane, slot, position, tag)
     comparisons += 1
     if key == keys[position] { return Search { position, rank: slot, comparisons } }
     prove masks.clear_first_set_bit(slots).count_ones() == slots.count_ones() - 1 by bits
@@ -84,8 +88,8 @@ pub inline fn Group.search<K: Equal>(self, lane: Lane, keys: [K], key: K, tag: u
 
 pub fn Group.push(edit self, lane: Lane, position: Position, tag: u8) {
   require @has_room(lane)
-  proved require @is_well_formed() and @lacks(lane, position)
-  claim @is_well_formed() and @has_spills_of(old self)
+  proved require @is_well_formed() and not @is_spilled(lane) and @lacks(lane, position)
+  claim @is_well_formed() and @has_spills_of(old self) and @has_resized(lane, 1, old self)
   claim every l: Lane, p: Position, t: u8 {
     @has(l, p, t) == ((old self).has(l, p, t) or (l == lane and p == position and t == tag))
   }
@@ -100,8 +104,8 @@ pub fn Group.push(edit self, lane: Lane, position: Position, tag: u8) {
 }
 
 pub fn Group.remove(edit self, lane: Lane, slot: Slot) {
-  proved require @is_well_formed() and @roster.owns(lane, slot)
-  claim @is_well_formed() and @has_spills_of(old self)
+  proved require @is_well_formed() and not @is_spilled(lane) and @roster.owns(lane, slot)
+  claim @is_well_formed() and @has_spills_of(old self) and @has_resized(lane, -1, old self)
   claim every l: Lane, p: Position, t: u8 {
     @has(l, p, t) == ((old self).has(l, p, t) and not (l == lane and p == old @positions[slot]))
   }
@@ -123,8 +127,8 @@ pub fn Group.remove(edit self, lane: Lane, slot: Slot) {
 
 // Records that an entry has moved to another position. This reads no key.
 pub fn Group.move(edit self, lane: Lane, tag: u8, from: Position, to: Position) {
-  proved require @is_well_formed() and @lacks(lane, to)
-  claim @is_well_formed() and @has_spills_of(old self)
+  proved require @is_well_formed() and @has(lane, from, tag) and @lacks(lane, to)
+  claim @is_well_formed() and @has_spills_of(old self) and @has_resized(lane, 0, old self)
   claim every l: Lane, p: Position, t: u8 {
     stayed = (old self).has(l, p, t) and not (l == lane and p == from)
     @has(l, p, t) == (stayed or (l == lane and p == to and t == tag))
@@ -140,6 +144,7 @@ pub fn Group.move(edit self, lane: Lane, tag: u8, from: Position, to: Position) 
 
 // Where a spilled bucket is kept.
 pub fn Group.spill_index(self, lane: Lane) -> u32 {
+  proved require @is_well_formed() and @is_spilled(lane)
   claim not @lacks(lane, result)
 
   slot = @roster.first_slot(lane)
@@ -150,9 +155,11 @@ pub fn Group.spill_index(self, lane: Lane) -> u32 {
 // Which bucket should spill when this lane has no room for another entry. A spilled bucket is
 // slower to search, so it's the smallest that would free a slot.
 pub fn Group.lane_to_spill(self, lane: Lane) -> Lane {
-  proved require not @is_spilled(lane)
-  claim not @is_spilled(result)
+  proved require @is_well_formed() and not @is_spilled(lane) and not @has_room(lane)
+  claim not @is_spilled(result) and @packed_size(result) >= 1
+  claim result == lane or (@packed_size(result) >= 2 and @packed_size(lane) < flat_capacity)
 
+  proof lanes_share_the_used_slots(@roster)
   if @packed_size(lane) == flat_capacity { return lane }
   var choice = lane, least = slot_count
   for other in 0..lane_count {
@@ -165,8 +172,9 @@ pub fn Group.lane_to_spill(self, lane: Lane) -> Lane {
 
 // Takes out a bucket's entries, and records the index where the caller will keep them.
 pub fn Group.spill(edit self, lane: Lane, index: u32) -> Flat {
-  proved require @is_well_formed() and not @is_spilled(lane)
+  proved require @is_well_formed() and @packed_size(lane) >= 1
   claim @is_well_formed() and @is_spilled(lane) and @differs_only_in(lane, old self)
+  claim result.size == (old self).packed_size(lane) and @has_spilled(lane, old self)
   claim every p: Position, t: u8 { @has(lane, p, t) == (p == index and t == 0) }
   claim every p: Position, t: u8 { result.has(p, t) == (old self).has(lane, p, t) }
   claim result.has_no_repeats()
@@ -174,6 +182,7 @@ pub fn Group.spill(edit self, lane: Lane, index: u32) -> Flat {
   var flat = Flat.empty()
   while @roster.size_of(lane) > 0 {
     invariant @is_well_formed() and not @is_spilled(lane) and @differs_only_in(lane, old self)
+    invariant @has_resized(lane, -Int(flat.size), old self)
     invariant every p: Position, t: u8 {
       (old self).has(lane, p, t) == (flat.has(p, t) or @has(lane, p, t))
     }
@@ -203,9 +212,10 @@ pub fn Group.unspill(edit self, lane: Lane, flat: Flat) {
   claim @is_well_formed() and not @is_spilled(lane) and @differs_only_in(lane, old self)
   claim every p: Position, t: u8 { @has(lane, p, t) == flat.has(p, t) }
 
-  @remove(lane, @roster.first_slot(lane))
   @toggle_spilled(lane)
+  @remove(lane, @roster.first_slot(lane))
   for rank in 0..Int(flat.size) {
+    invariant @has_resized(lane, rank - 1, old self)
     invariant every p: Position, t: u8 {
       @has(lane, p, t) == any at in 0..rank { flat.positions[at] == p and flat.tags[at] == t }
     }
@@ -215,8 +225,8 @@ pub fn Group.unspill(edit self, lane: Lane, flat: Flat) {
 }
 
 fn Group.toggle_spilled(edit self, lane: Lane) {
-  proved require @is_well_formed()
-  claim @is_well_formed()
+  proved require @is_well_formed() and @roster.size_of(lane) == 1
+  claim @is_well_formed() and @has_resized(lane, 0, old self)
   claim every l: Lane { @is_spilled(l) == ((old self).is_spilled(l) != (l == lane)) }
   claim every l: Lane, p: Position, t: u8 { @has(l, p, t) == (old self).has(l, p, t) }
 
@@ -224,6 +234,7 @@ fn Group.toggle_spilled(edit self, lane: Lane) {
 }
 
 inline fn Group.find(self, lane: Lane, position: Position, tag: u8) -> Slot {
+  proved require @has(lane, position, tag)
   claim @has_at(lane, result, position, tag)
 
   var slots = @slots_tagged(lane, tag)
@@ -232,6 +243,7 @@ inline fn Group.find(self, lane: Lane, position: Position, tag: u8) -> Slot {
       if has_bit(slots, slot) { @roster.owns(lane, slot) and @tags[slot] == tag }
     }
 
+    invariant has_bit(slots, @slot_of(lane, position, tag))
     decreases slots
 
     slot = masks.first_set_bit(slots)
@@ -239,7 +251,7 @@ inline fn Group.find(self, lane: Lane, position: Position, tag: u8) -> Slot {
     slots = masks.clear_first_set_bit(slots)
   }
 
-  panic("an entry isn't in the bucket that its hash leads to")
+  never
 }
 
 inline fn Group.slots_tagged(self, lane: Lane, tag: u8) -> u64 {
@@ -302,15 +314,29 @@ pub spec fn Group.has_spills_of(self, before: Group) -> Bool {
   every lane: Lane { @is_spilled(lane) == before.is_spilled(lane) }
 }
 
+// One lane has gained this many slots, and the others have as many as they had.
+pub spec fn Group.has_resized(self, lane: Lane, gain: Int, before: Group) -> Bool {
+  @free_slots() == before.free_slots() - gain and every l: Lane {
+    @roster.size_of(l) == before.roster.size_of(l) + if l == lane { gain } else { 0 }
+  }
+}
+
+// This lane has just spilled, and has given back all of its slots but one.
+pub spec fn Group.has_spilled(self, lane: Lane, before: Group) -> Bool {
+  @has_resized(lane, 1 - before.packed_size(lane), before)
+    and every l: Lane { @is_spilled(l) == (l == lane or before.is_spilled(l)) }
+}
+
 pub spec fn Group.differs_only_in(self, lane: Lane, before: Group) -> Bool {
   (every l: Lane { l == lane or @is_spilled(l) == before.is_spilled(l) })
     and every l: Lane, p: Position, t: u8 { l == lane or @has(l, p, t) == before.has(l, p, t) }
 }
 
-// No lane has more than 8 entries, or the same position twice.
+// No lane has more than 8 entries, or the same position twice, and a spilled one has just one.
 pub spec fn Group.is_well_formed(self) -> Bool {
   opaque
   (every lane: Lane { @roster.size_of(lane) <= flat_capacity })
+    and (every lane: Lane { not @is_spilled(lane) or @roster.size_of(lane) == 1 })
     and every lane: Lane, i: Slot, j: Slot {
       if i != j and @roster.owns(lane, i) and @roster.owns(lane, j) {
         @positions[i] != @positions[j]

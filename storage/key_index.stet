@@ -83,7 +83,7 @@ pub inline fn KeyIndex.search(self, key: K, hash: Hash) -> Search {
 
 // The number of entries in the bucket that a hash leads to.
 pub fn KeyIndex.bucket_size(self, hash: Hash) -> Size {
-  proved require @groups.size > 0
+  proved require @is_consistent()
 
   home = @home(hash)
   group = @groups[home.group]
@@ -204,9 +204,7 @@ inline fn KeyIndex.link(edit self, position: Position, hash: Hash) {
   }
 
   home = @home(hash)
-  if not @is_spilled(home) and @groups[home.group].has_room(home.lane) {
-    return @link_packed(position, hash)
-  }
+  if not @is_spilled(home) and @has_room(home) { return @link_packed(position, hash) }
 
   if not @is_spilled(home) {
     @spill(Home { ..home, lane: @groups[home.group].lane_to_spill(home.lane) })
@@ -217,7 +215,7 @@ inline fn KeyIndex.link(edit self, position: Position, hash: Hash) {
 
 fn KeyIndex.link_packed(edit self, position: Position, hash: Hash) {
   proved require @is_consistent() and @hashes.get(position) == hash and not @is_linked(position)
-  proved require not @is_spilled(@home(hash))
+  proved require not @is_spilled(@home(hash)) and @has_room(@home(hash))
   claim @is_consistent() and @has_lists_of(old self)
   claim every other: Position {
     @is_linked(other) == (other == position or (old self).is_linked(other))
@@ -261,7 +259,7 @@ inline fn KeyIndex.unlink(edit self, home: Home, rank: Size, position: Position)
 
 fn KeyIndex.unlink_spilled(edit self, index: u32, rank: Size) {
   proved require @is_consistent() and index < @spills.size and rank < @spills[index].bucket.size()
-  claim @is_consistent() and @has_lists_of(old self)
+  claim @is_consistent() and @has_lists_of(old self) and @spills.size == old @spills.size
   claim every other: Position {
     @is_linked(other)
       == (other != (old @spills)[index].bucket.positions()[rank] and (old self).is_linked(other))
@@ -306,8 +304,10 @@ inline fn KeyIndex.fill_gap(edit self, position: Position) {
 }
 
 fn KeyIndex.spill(edit self, home: Home) {
-  proved require @is_consistent() and home.group < @groups.size and not @is_spilled(home)
+  proved require @is_consistent() and home.group < @groups.size
+  proved require @groups[home.group].packed_size(home.lane) >= 1
   claim @is_consistent() and @has_lists_of(old self)
+  claim @groups[home.group].has_spilled(home.lane, (old @groups)[home.group])
   claim every position: Position { @is_linked(position) == (old self).is_linked(position) }
 
   spec before = self
@@ -336,7 +336,7 @@ fn KeyIndex.spill(edit self, home: Home) {
 
 // Without this, keys that came and went would leave more and more of the buckets spilled.
 fn KeyIndex.unspill_if_it_fits(edit self, index: u32) {
-  proved require @is_consistent()
+  proved require @is_consistent() and index < @spills.size
   claim @is_consistent() and @has_lists_of(old self)
   claim every position: Position { @is_linked(position) == (old self).is_linked(position) }
 
@@ -395,7 +395,17 @@ fn KeyIndex.home(self, hash: Hash) -> Home {
   Home { group: (hash.low / lane_count) & u32.wrap(@groups.size - 1), lane: hash.low % lane_count }
 }
 
-fn KeyIndex.is_spilled(self, home: Home) -> Bool { @groups[home.group].is_spilled(home.lane) }
+fn KeyIndex.is_spilled(self, home: Home) -> Bool {
+  proved require home.group < @groups.size
+
+  @groups[home.group].is_spilled(home.lane)
+}
+
+fn KeyIndex.has_room(self, home: Home) -> Bool {
+  proved require home.group < @groups.size
+
+  @groups[home.group].has_room(home.lane)
+}
 
 fn KeyIndex.spill_index(self, home: Home) -> u32 {
   proved require @is_consistent() and home.group < @groups.size and @is_spilled(home)
@@ -449,6 +459,8 @@ spec fn KeyIndex.has_sound_spills(self) -> Bool {
   every index, spill in @spills {
     spill.home.group < @groups.size
       and @is_spilled(spill.home)
+      and index < 1 << 32
+      and @groups[spill.home.group].has(spill.home.lane, Position(index), 0)
       and spill.bucket.is_sound(@keys)
       and spill.bucket.has_tags_of(@hashes)
       and (every position in spill.bucket.positions() {

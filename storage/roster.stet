@@ -47,6 +47,7 @@ pub fn Roster.slots_of(self, lane: Lane) -> u32 {
 pub fn Roster.size_of(self, lane: Lane) -> Size { @slots_of(lane).count_ones() }
 
 pub fn Roster.first_slot(self, lane: Lane) -> Slot {
+  proved require @size_of(lane) > 0
   claim @owns(lane, result)
 
   masks.first_set_bit(@slots_of(lane))
@@ -160,4 +161,9 @@ proof fn removing_a_bit(mask: u32, slot: Slot) {
 pub proof fn slots_have_one_owner(roster: Roster, lane: Lane, slot: Slot) {
   require roster.owns(lane, slot)
   claim every other: Lane { roster.owns(other, slot) == (other == lane) } by bits
+}
+
+pub proof fn lanes_share_the_used_slots(roster: Roster) {
+  claim roster.size_of(0) + roster.size_of(1) + roster.size_of(2) + roster.size_of(3)
+    == roster.used() by bits
 }
