@@ -54,10 +54,19 @@ pub fn History.record_tree(edit self, cause: Cause, load: Load) {
   for edit decision in reverse @decisions {
     :treeified(times) = decision.outcome else break
     if decision.cause == cause {
-      decision = Decision { cause, load, outcome: :treeified(times + 1) }
+      decision = Decision {
+        cause,
+        load,
+        outcome: :treeified(Size.of(times + 1) else too_many_trees()),
+      }
+
       return
     }
   }
 
   @record(Decision { cause, load, outcome: :treeified(1) })
+}
+
+fn too_many_trees() -> never {
+  panic("one line of the report can't count more than 2^56 trees")
 }

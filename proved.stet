@@ -1,5 +1,10 @@
 // Laws that can't be claims of one method. This file is only here for its proofs.
 
+must only panic explicitly
+must terminate
+
+import ./history
+import ./storage/key_index
 import ./sturdymap { RepeatedSeed, SturdyMap }
 
 // A proof covers the hash functions that some code stores. This one gives each key any hash under
@@ -88,4 +93,29 @@ pub fn is_within_reported_bound(map: SturdyMap<Text, Int>, key: Text) -> Bool {
   claim result
 
   map.comparisons(key) <= map.health().max_comparisons
+}
+
+pub type Call =
+  | add_seed(u64)
+  | put(Text, Int)
+  | remove(Text)
+  | get_or_insert(Text, Int)
+  | look_up(Text)
+  | report
+
+// Whatever the keys and their hashes, every call ends, and none panics unless it runs out of room.
+// The only recursion goes down one tree.
+pub fn make_call(edit map: SturdyMap<Text, Int>, call: Call) {
+  claim terminates
+  claim never panics except [key_index.too_many_entries, history.too_many_trees, "deep recursion"]
+  claim before key_index.too_many_entries() { (old map).size() == 1 << 32 }
+
+  match call {
+    :add_seed(seed) => map.add_seed(seed) catch _ {}
+    :put(key, value) => _ = map.put(key, value)
+    :remove(key) => _ = map.remove(key)
+    :get_or_insert(key, value) => _ = map.get_or_insert(key, value)
+    :look_up(key) => _ = (map.get(key), map.has(key), map.comparisons(key))
+    :report => _ = "{map.health()}"
+  }
 }

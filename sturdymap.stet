@@ -18,6 +18,7 @@ import ./seeded_siphash
 import ./seeds { Seeds }
 import ./storage/bucket { Hash, flat_capacity, is_logarithmic }
 import ./storage/key_index { KeyIndex }
+import ./storage/tree { Position }
 
 // The parts of the health report.
 pub type Health = health.Health
@@ -93,9 +94,7 @@ pub fn SturdyMap.has(self, key: K) -> Bool {
 }
 
 // Returns the value itself, so `if edit map.get(key) is some(value)` can change it in place.
-pub fn SturdyMap.get(self, key: K) -> edit V? {
-  @values[try @index.search(key, @hasher.hash(key)).position]
-}
+pub fn SturdyMap.get(self, key: K) -> edit V? { @values[try @position_of(key, @hasher.hash(key))] }
 
 // How many times a lookup of this key compares it with a stored key.
 pub fn SturdyMap.comparisons(self, key: K) -> Size {
@@ -131,7 +130,7 @@ pub fn SturdyMap.get_or_insert<K: Key + Ordered + Owned + Copy, V: Owned>(
   take value: V,
 ) -> edit V {
   hash = @hasher.hash(key)
-  if @index.search(key, hash).position is some(position) { return @values[position] }
+  if @position_of(key, hash) is some(position) { return @values[position] }
   @add(copy key, hash, value)
   @values[@values.size - 1]
 }
@@ -177,6 +176,16 @@ pub fn SturdyMap.health(self) -> Health {
   }
 }
 
+// A method that lends a value can't use claims to prove its index, so that's tested and proved
+// here.
+inline fn SturdyMap.position_of(self, key: K, hash: Hash) -> Position? {
+  proved require hash == @hasher.hash(key)
+  claim if result is some(position) { position < @values.size }
+
+  position = try @index.search(key, hash).position
+  if position < @values.size { position } else { never }
+}
+
 // Adds a new key, and then applies at most one remedy.
 fn SturdyMap.add(edit self, take key: K, hash: Hash, take value: V) {
   proved require hash == @hasher.hash(key) and not @keys().has(key)
@@ -198,6 +207,7 @@ fn SturdyMap.add(edit self, take key: K, hash: Hash, take value: V) {
 }
 
 fn SturdyMap.grow(edit self) -> Outcome {
+  proved require @load().is_full()
   claim @has_entries_of(old self)
 
   @index.grow()
@@ -206,7 +216,7 @@ fn SturdyMap.grow(edit self) -> Outcome {
 
 // A seed that doesn't help is still kept, since the old one may be known to an attacker.
 fn SturdyMap.reseed(edit self) -> Outcome {
-  proved require @reseeding().failures < @reseeding().max_failures
+  proved require @reseeding().spare_seeds > 0 and @reseeding().failures < @reseeding().max_failures
   claim @has_entries_of(old self)
   claim result is :reseeded(_, _, largest)
     and (old self).has_largest_bucket(largest.before)

@@ -130,11 +130,13 @@ pub inline fn KeyIndex.push(edit self, take key: K, hash: Hash) {
   claim @is_valid() and @groups.size == old @groups.size
   claim @keys == old @keys + [old key] and @hashes == old @hashes + [hash]
 
-  position = Position.of(@keys.size) else panic("a map can't hold more than 2^32 entries")
+  position = Position.of(@keys.size) else too_many_entries()
   @keys.push(key)
   @hashes.push(hash)
   @link(position, hash)
 }
+
+fn too_many_entries() -> never { panic("a map can't hold more than 2^32 entries") }
 
 // Removes a key and returns its position, which the last key then takes.
 pub inline fn KeyIndex.swap_remove(edit self, key: K, hash: Hash) -> Position? {
@@ -157,7 +159,7 @@ pub inline fn KeyIndex.swap_remove(edit self, key: K, hash: Hash) -> Position? {
 }
 
 pub fn KeyIndex.grow(edit self) {
-  proved require @is_valid()
+  proved require @is_valid() and @bucket_count() < 1 << 31
   claim @is_valid() and @groups.size == 2 * old @groups.size
   claim @keys == old @keys and @hashes == old @hashes
 
@@ -175,7 +177,7 @@ pub fn KeyIndex.rehash(edit self, hash: pure fn(K) -> Hash) {
 }
 
 fn KeyIndex.rebuild(edit self, group_count: Size) {
-  proved require @has_sound_lists() and group_count > 0
+  proved require @has_sound_lists() and 0 < group_count < 1 << 30
   claim @is_valid() and @groups.size == group_count
   claim @keys == old @keys and @hashes == old @hashes
 
@@ -233,6 +235,7 @@ fn KeyIndex.link_spilled(edit self, position: Position, hash: Hash) {
     @is_linked(other) == (other == position or (old self).is_linked(other))
   }
 
+  proof crowded_entries_are_entries(self)
   edit bucket = @spills[@spill_index(@home(hash))].bucket
   was_crowded = bucket.crowded()
   was_flooded = bucket.is_flooded()
@@ -311,6 +314,7 @@ fn KeyIndex.spill(edit self, home: Home) {
   claim every position: Position { @is_linked(position) == (old self).is_linked(position) }
 
   spec before = self
+  proof spills_are_buckets(self)
   flat = @groups[home.group].spill(home.lane, u32(@spills.size))
   proof flat_lists_its_entries(flat)
   spill = Spill { home, bucket: :flat(flat) }
@@ -424,7 +428,7 @@ pub spec fn KeyIndex.is_valid(self) -> Bool {
 // All that makes an index valid, except that some keys may not be in a bucket yet.
 pub spec fn KeyIndex.is_consistent(self) -> Bool {
   @has_sound_lists()
-    and @groups.size > 0
+    and 0 < @groups.size < 1 << 30
     and @crowded == @spills.sum(spill => spill.bucket.crowded())
     and @flooded_buckets == @spills.count(spill => spill.bucket.is_flooded())
     and @has_sound_groups()
@@ -541,5 +545,56 @@ pub spec fn KeyIndex.fits(self, key: K, hash: Hash) -> Bool {
 pub spec fn is_swap_removal<T>(before: [T], after: [T], position: Position) -> Bool {
   position < before.size and after.size == before.size - 1 and every at, item in after {
     identical(item, before[if at == position { after.size } else { at }])
+  }
+}
+
+// No bucket has two spills, so the index of one fits where a position does.
+proof fn spills_are_buckets<K: Key + Ordered + Owned>(index: KeyIndex<K>) {
+  require index.is_consistent()
+  claim index.spills.size <= index.groups.size * lane_count
+
+  pigeonhole_in_range(
+    index.spills,
+    spill => spill.home.group * lane_count + spill.home.lane,
+    0,
+    index.groups.size * lane_count,
+  )
+}
+
+// No entry is in two buckets, so the count of crowded ones can't overflow.
+proof fn crowded_entries_are_entries<K: Key + Ordered + Owned>(index: KeyIndex<K>) {
+  require index.is_consistent()
+  claim index.crowded <= index.keys.size
+
+  spilled_positions_differ(index, index.spills.size)
+  pigeonhole_in_range(spilled_positions(index.spills), each => Int(each), 0, index.keys.size)
+}
+
+spec fn spilled_positions(spills: [Spill]) -> [Position] {
+  last = spills.last() else return []
+  spilled_positions(spills[..spills.size - 1]) + last.bucket.positions()
+}
+
+proof fn spilled_positions_differ<K: Key + Ordered + Owned>(index: KeyIndex<K>, count: Int) {
+  spec all = spilled_positions(index.spills[..count])
+
+  require index.is_consistent() and 0 <= count <= index.spills.size
+
+  claim index.spills[..count].sum(spill => spill.bucket.crowded()) <= all.size
+  claim every position in all {
+    position < index.keys.size and every later in count..index.spills.size {
+      index.home(index.hashes[position]) != index.spills[later].home
+    }
+  }
+
+  claim every j in 0..all.size {
+    every i in 0..j { all[i] != all[j] }
+  }
+
+  if count > 0 {
+    spilled_positions_differ(index, count - 1)
+    prove index.spills[..count][..count - 1] == index.spills[..count - 1]
+    prove all
+      == spilled_positions(index.spills[..count - 1]) + index.spills[count - 1].bucket.positions()
   }
 }
