@@ -4,6 +4,7 @@ must only panic explicitly
 must terminate
 
 import ./history
+import ./storage/compare { comparisons_made }
 import ./storage/key_index
 import ./sturdymap { RepeatedSeed, SturdyMap }
 
@@ -49,6 +50,7 @@ pub fn add_seed_then_put(edit map: SturdyMap<Text, Int>, seed: u64, key: Text) f
 
 pub fn get(map: SturdyMap<Text, Int>, key: Text) -> Int? {
   claim result == map.value_of(key)
+  claim if succeeds { comparisons_made() == map.comparisons(key) }
 
   map.get(key)
 }
@@ -72,6 +74,10 @@ pub fn write_through_get_or_insert(
   value: Int,
 ) -> Int {
   claim result == ((old map).value_of(key) else first) and map.value_of(key) == value
+  claim if succeeds and (old map).keys().has(key) {
+    comparisons_made() == (old map).comparisons(key)
+  }
+
   claim map.obeys_growth_rule(old map) and map.obeys_reseed_limit(old map)
   claim map.answers_floods(old map)
   claim every other: Text {

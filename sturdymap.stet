@@ -17,6 +17,7 @@ import ./policy { diagnose }
 import ./seeded_siphash
 import ./seeds { Seeds }
 import ./storage/bucket { Hash, flat_capacity, is_logarithmic }
+import ./storage/compare { comparisons_made }
 import ./storage/key_index { KeyIndex }
 import ./storage/tree { Position }
 
@@ -89,6 +90,7 @@ pub fn SturdyMap.values(self) -> [V] { @values }
 
 pub fn SturdyMap.has(self, key: K) -> Bool {
   claim result == @keys().has(key)
+  claim if succeeds { comparisons_made() == @comparisons(key) }
 
   @get(key) is not none
 }
@@ -98,7 +100,7 @@ pub fn SturdyMap.get(self, key: K) -> edit V? { @values[try @position_of(key, @h
 
 // How many times a lookup of this key compares it with a stored key.
 pub fn SturdyMap.comparisons(self, key: K) -> Size {
-  claim is_logarithmic(result, @size())
+  claim result == comparisons_made() and is_logarithmic(result, @size())
   claim if @keys().has(key) { result >= 1 }
 
   @index.search(key, @hasher.hash(key)).comparisons
@@ -113,6 +115,7 @@ pub fn SturdyMap.put(edit self, take key: K, take value: V) -> V? {
   }
 
   claim @size() == old @size() + Int(result is none)
+  claim if result is not none { comparisons_made() == (old self).comparisons(old key) }
 
   hash = @hasher.hash(key)
   if @index.search(key, hash).position is some(position) {

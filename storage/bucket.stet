@@ -4,6 +4,7 @@
 // In both forms an entry has a rank, which a search returns and an edit takes. A tree ranks its
 // entries by key, and a flat bucket by when they came.
 
+import ./compare { comparisons_made, is_same }
 import ./tree {
   Position, Search, Tree, are_in_order, has_gained, height_is_logarithmic, is_new_key,
 }
@@ -56,6 +57,7 @@ pub fn Bucket.search<K: Ordered>(self, keys: [K], key: K, hash: Hash) -> Search 
   claim if @has_tags_for(keys, key, hash) { result.is_right(@positions(), keys, key) }
   claim if result.position is none { @belongs_at(keys, result.rank, key) }
   claim result.comparisons <= @max_comparisons()
+  claim comparisons_made() == result.comparisons
 
   match self {
     :flat(flat) => flat.search(keys, key, hash)
@@ -115,13 +117,14 @@ fn Flat.search<K: Ordered>(self, keys: [K], key: K, hash: Hash) -> Search {
   claim if @has_tags_for(keys, key, hash) { result.is_right(@positions[..@size], keys, key) }
   claim if result.position is none { result.rank == @size }
   claim result.comparisons <= @size
+  claim comparisons_made() == result.comparisons
 
   var comparisons: Size = 0
   for rank in 0..Int(@size) {
     if @tags[rank] != hash.tag { continue }
     comparisons += 1
     position = @positions[rank]
-    if keys[position] == key { return Search { position, rank, comparisons } }
+    if is_same(keys[position], key) { return Search { position, rank, comparisons } }
   }
 
   Search { position: none, rank: @size, comparisons }

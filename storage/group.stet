@@ -6,6 +6,7 @@
 
 import masks
 import ./bucket { Flat, flat_capacity }
+import ./compare { comparisons_made, is_same }
 import ./roster {
   Lane, Roster, Slot, lane_count, lanes_share_the_used_slots, slot_count, slots_have_one_owner,
 }
@@ -48,6 +49,7 @@ pub inline fn Group.search<K: Equal>(self, lane: Lane, keys: [K], key: K, tag: u
   proved require not @is_spilled(lane)
   proved require every p: Position { not @has(lane, p, tag) or p < keys.size }
   claim result.comparisons <= @packed_size(lane)
+  claim comparisons_made() == result.comparisons
   claim if result.position is some(position) {
     keys.get(position) == key
       and @has(lane, position, tag)
@@ -62,6 +64,7 @@ pub inline fn Group.search<K: Equal>(self, lane: Lane, keys: [K], key: K, tag: u
   while slots != 0 {
     // This removes the guard on the count, so that a caller who ignores it pays nothing.
     invariant 0 <= comparisons <= 64 - slots.count_ones()
+    invariant comparisons_made() == comparisons
     invariant comparisons + slots.count_ones() <= @roster.size_of(lane)
     invariant every slot in 0..slot_count {
       is_candidate = @roster.owns(lane, slot) and @tags[slot] == tag
@@ -72,13 +75,14 @@ pub inline fn Group.search<K: Equal>(self, lane: Lane, keys: [K], key: K, tag: u
       }
     }
 
+    invariant slots < 1 << slot_count
     decreases slots
 
     slot = masks.first_set_bit(slots)
     position = @positions[slot]
     proof found_at(self, lane, slot, position, tag)
     comparisons += 1
-    if key == keys[position] { return Search { position, rank: slot, comparisons } }
+    if is_same(key, keys[position]) { return Search { position, rank: slot, comparisons } }
     prove masks.clear_first_set_bit(slots).count_ones() == slots.count_ones() - 1 by bits
     slots = masks.clear_first_set_bit(slots)
   }
@@ -255,7 +259,7 @@ inline fn Group.find(self, lane: Lane, position: Position, tag: u8) -> Slot {
 }
 
 inline fn Group.slots_tagged(self, lane: Lane, tag: u8) -> u64 {
-  claim result.count_ones() <= @roster.size_of(lane)
+  claim result < 1 << slot_count and result.count_ones() <= @roster.size_of(lane)
   claim every slot in 0..slot_count {
     has_bit(result, slot) == (@roster.owns(lane, slot) and @tags[slot] == tag)
   }

@@ -8,6 +8,7 @@
 import ./bucket {
   Bucket, Hash, flat_capacity, flat_lists_its_entries, is_logarithmic, searches_are_logarithmic,
 }
+import ./compare { comparisons_made }
 import ./group { Group }
 import ./roster { Lane, lane_count, slot_count }
 import ./tree { Position, Search }
@@ -69,6 +70,7 @@ pub inline fn KeyIndex.search(self, key: K, hash: Hash) -> Search {
   }
 
   claim is_logarithmic(result.comparisons, @keys.size)
+  claim comparisons_made() == result.comparisons
 
   home = @home(hash)
   group = @groups[home.group]

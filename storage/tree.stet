@@ -3,6 +3,8 @@
 // It stores positions in the map's list of keys, and not the keys. Only a search compares keys. It
 // returns a rank, which counts the smaller keys, and every edit finds its place by that rank.
 
+import ./compare { comparisons_made, is_less, is_same }
+
 // A smaller tree is likely to be in the cache already, so prefetching would only slow it down.
 const prefetch_threshold = 4096
 
@@ -40,6 +42,7 @@ pub fn Tree.search<K: Ordered>(self, keys: [K], key: K) -> Search {
   claim every rank, position in @positions() { (keys[position] < key) == (rank < result.rank) }
   claim result.is_right(@positions(), keys, key)
   claim result.comparisons <= @height() + 1
+  claim comparisons_made() == result.comparisons
 
   is_large = @size() > prefetch_threshold
   var rest: read Tree = self
@@ -53,6 +56,7 @@ pub fn Tree.search<K: Ordered>(self, keys: [K], key: K) -> Search {
     invariant every at in 0..rank { keys[@positions()[at]] < key }
     invariant every at in end..@size() { not (keys[@positions()[at]] < key) }
     invariant candidate == @positions().get(end)
+    invariant comparisons_made() == comparisons
     decreases rest.height()
 
     if is_large {
@@ -61,7 +65,7 @@ pub fn Tree.search<K: Ordered>(self, keys: [K], key: K) -> Search {
     }
 
     comparisons += 1
-    if keys[node.position] < key {
+    if is_less(keys[node.position], key) {
       rank += node.left.size() + 1
       rest = node.right
     } else {
@@ -72,7 +76,7 @@ pub fn Tree.search<K: Ordered>(self, keys: [K], key: K) -> Search {
 
   position = candidate else return Search { position: none, rank, comparisons }
   comparisons += 1
-  Search { position: if keys[position] == key { position } else { none }, rank, comparisons }
+  Search { position: if is_same(keys[position], key) { position } else { none }, rank, comparisons }
 }
 
 // Starts to load what a search would read if it came this way, while it waits for the key above.
