@@ -86,6 +86,7 @@ pub inline fn KeyIndex.search(self, key: K, hash: Hash) -> Search {
 // The number of entries in the bucket that a hash leads to.
 pub fn KeyIndex.bucket_size(self, hash: Hash) -> Size {
   proved require @is_consistent()
+  claim result == @size_at(@home(hash))
 
   home = @home(hash)
   group = @groups[home.group]
@@ -131,11 +132,18 @@ pub inline fn KeyIndex.push(edit self, take key: K, hash: Hash) {
   proved require @is_valid() and not @keys.has(key)
   claim @is_valid() and @groups.size == old @groups.size
   claim @keys == old @keys + [old key] and @hashes == old @hashes + [hash]
+  claim @has_one_more_at(@home(hash), old self)
+  claim every limit: Int {
+    @has_bucket_above(limit)
+      == ((old self).has_bucket_above(limit) or @size_at(@home(hash)) > limit)
+  }
 
   position = Position.of(@keys.size) else too_many_entries()
+  proof has_bucket_above_by_size(self)
   @keys.push(key)
   @hashes.push(hash)
   @link(position, hash)
+  proof has_bucket_above_by_size(self)
 }
 
 fn too_many_entries() -> never { panic("a map can't hold more than 2^32 entries") }
@@ -144,6 +152,7 @@ fn too_many_entries() -> never { panic("a map can't hold more than 2^32 entries"
 pub inline fn KeyIndex.swap_remove(edit self, key: K, hash: Hash) -> Position? {
   proved require @is_valid() and @fits(key, hash)
   claim @is_valid() and @groups.size == old @groups.size
+  claim @tree_count() <= old @tree_count()
   claim if result is some(position) {
     (old @keys).get(position) == key
       and is_swap_removal(old @keys, @keys, position)
@@ -203,6 +212,7 @@ fn KeyIndex.rebuild(edit self, group_count: Size) {
 inline fn KeyIndex.link(edit self, position: Position, hash: Hash) {
   proved require @is_consistent() and @hashes.get(position) == hash and not @is_linked(position)
   claim @is_consistent() and @has_lists_of(old self)
+  claim @has_one_more_at(@home(hash), old self)
   claim every other: Position {
     @is_linked(other) == (other == position or (old self).is_linked(other))
   }
@@ -221,6 +231,7 @@ fn KeyIndex.link_packed(edit self, position: Position, hash: Hash) {
   proved require @is_consistent() and @hashes.get(position) == hash and not @is_linked(position)
   proved require not @is_spilled(@home(hash)) and @has_room(@home(hash))
   claim @is_consistent() and @has_lists_of(old self)
+  claim @has_one_more_at(@home(hash), old self)
   claim every other: Position {
     @is_linked(other) == (other == position or (old self).is_linked(other))
   }
@@ -233,10 +244,13 @@ fn KeyIndex.link_spilled(edit self, position: Position, hash: Hash) {
   proved require @is_consistent() and @hashes.get(position) == hash and not @is_linked(position)
   proved require @is_spilled(@home(hash))
   claim @is_consistent() and @has_lists_of(old self)
+  claim @has_one_more_at(@home(hash), old self)
   claim every other: Position {
     @is_linked(other) == (other == position or (old self).is_linked(other))
   }
 
+  spec before = self
+  spec index = @spill_index(@home(hash))
   proof crowded_entries_are_entries(self)
   edit bucket = @spills[@spill_index(@home(hash))].bucket
   was_crowded = bucket.crowded()
@@ -244,11 +258,15 @@ fn KeyIndex.link_spilled(edit self, position: Position, hash: Hash) {
   bucket.add(@keys, position, hash)
   @crowded += bucket.crowded() - was_crowded
   if bucket.is_flooded() and not was_flooded { @flooded_buckets += 1 }
+  prove @differs_only_in_spill(index, before)
+  prove @has_sound_groups()
+  prove @has_sound_spills()
 }
 
 inline fn KeyIndex.unlink(edit self, home: Home, rank: Size, position: Position) {
   proved require @is_consistent() and @has_at(home, rank, position)
   claim @is_consistent() and @has_lists_of(old self)
+  claim @tree_count() <= old @tree_count()
   claim every other: Position {
     @is_linked(other) == (other != position and (old self).is_linked(other))
   }
@@ -265,6 +283,7 @@ inline fn KeyIndex.unlink(edit self, home: Home, rank: Size, position: Position)
 fn KeyIndex.unlink_spilled(edit self, index: u32, rank: Size) {
   proved require @is_consistent() and index < @spills.size and rank < @spills[index].bucket.size()
   claim @is_consistent() and @has_lists_of(old self) and @spills.size == old @spills.size
+  claim @tree_count() <= old @tree_count()
   claim every other: Position {
     @is_linked(other)
       == (other != (old @spills)[index].bucket.positions()[rank] and (old self).is_linked(other))
@@ -289,9 +308,11 @@ inline fn KeyIndex.fill_gap(edit self, position: Position) {
   }
 
   claim @is_valid() and @groups.size == old @groups.size
+  claim @tree_count() <= old @tree_count()
   claim is_swap_removal(old @keys, @keys, position)
   claim is_swap_removal(old @hashes, @hashes, position)
 
+  spec before = self
   last = Position(@keys.size - 1)
   if position != last {
     hash = @hashes[last]
@@ -306,6 +327,29 @@ inline fn KeyIndex.fill_gap(edit self, position: Position) {
 
   _ = @keys.swap_remove(position)
   _ = @hashes.swap_remove(position)
+  spec moved = before.home(before.hashes[last])
+  prove is_swap_removal(before.keys, @keys, position)
+    and is_swap_removal(before.hashes, @hashes, position)
+  prove @spills.size == before.spills.size and every at, spill in @spills {
+    spill.home == before.spills[at].home
+      and ((position != last and spill.home == moved) or identical(spill, before.spills[at]))
+  }
+
+  prove every spill in before.spills {
+    not spill.bucket.positions().has(position)
+      and (spill.bucket.positions().has(last) == (position != last and spill.home == moved))
+  }
+
+  prove every at, spill in @spills {
+    spill.bucket.positions().size == before.spills[at].bucket.positions().size
+      and every rank, each in before.spills[at].bucket.positions() {
+        spill.bucket.positions()[rank] == if each == last { position } else { each }
+      }
+  }
+
+  prove @has_sound_lists()
+  prove @has_sound_groups()
+  prove @has_sound_spills()
 }
 
 fn KeyIndex.spill(edit self, home: Home) {
@@ -313,6 +357,8 @@ fn KeyIndex.spill(edit self, home: Home) {
   proved require @groups[home.group].packed_size(home.lane) >= 1
   claim @is_consistent() and @has_lists_of(old self)
   claim @groups[home.group].has_spilled(home.lane, (old @groups)[home.group])
+  claim @crowded == old @crowded and @tree_count() == old @tree_count()
+  claim every other: Home { @size_at(other) == (old self).size_at(other) }
   claim every position: Position { @is_linked(position) == (old self).is_linked(position) }
 
   spec before = self
@@ -344,6 +390,7 @@ fn KeyIndex.spill(edit self, home: Home) {
 fn KeyIndex.unspill_if_it_fits(edit self, index: u32) {
   proved require @is_consistent() and index < @spills.size
   claim @is_consistent() and @has_lists_of(old self)
+  claim @tree_count() <= old @tree_count()
   claim every position: Position { @is_linked(position) == (old self).is_linked(position) }
 
   home = @spills[index].home
@@ -516,6 +563,27 @@ pub spec fn KeyIndex.max_comparisons_at(self, home: Home) -> Int {
   @groups.get(home.group)?.packed_size(home.lane) else 0
 }
 
+pub spec fn KeyIndex.size_at(self, home: Home) -> Int {
+  if @spilled_bucket(home) is some(bucket) { return bucket.size() }
+  @groups.get(home.group)?.packed_size(home.lane) else 0
+}
+
+// This bucket has gained an entry, and no other has changed its size. A ninth entry makes a tree.
+pub spec fn KeyIndex.has_one_more_at(self, home: Home, before: KeyIndex<K>) -> Bool {
+  size = before.size_at(home) + 1
+  (every other: Home {
+    @size_at(other) == before.size_at(other) + Int(other == home)
+  })
+    and @crowded == before.crowded + (if size == 9 { 9 } else { Int(size > 9) })
+    and @tree_count() == before.tree_count() + Int(size == 9)
+}
+
+spec fn KeyIndex.differs_only_in_spill(self, index: Int, before: KeyIndex<K>) -> Bool {
+  @spills.size == before.spills.size and every at, spill in @spills {
+    spill.home == before.spills[at].home and (at == index or identical(spill, before.spills[at]))
+  }
+}
+
 spec fn KeyIndex.spilled_bucket(self, home: Home) -> Bucket? {
   @spills.first_where(spill => spill.home == home)?.bucket
 }
@@ -598,5 +666,19 @@ proof fn spilled_positions_differ<K: Key + Ordered + Owned>(index: KeyIndex<K>, 
     prove index.spills[..count][..count - 1] == index.spills[..count - 1]
     prove all
       == spilled_positions(index.spills[..count - 1]) + index.spills[count - 1].bucket.positions()
+  }
+}
+
+proof fn has_bucket_above_by_size<K: Key + Ordered + Owned>(index: KeyIndex<K>) {
+  require index.is_consistent()
+  claim every limit: Int {
+    index.has_bucket_above(limit) == any home: Home { index.size_at(home) > limit }
+  }
+
+  prove every spill in index.spills { index.size_at(spill.home) == spill.bucket.size() }
+  prove every at, group in index.groups {
+    every lane: Lane {
+      index.size_at(Home { group: u32(at), lane }) >= group.packed_size(lane)
+    }
   }
 }
