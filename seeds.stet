@@ -40,3 +40,6 @@ pub fn Seeds.take_spare(edit self) -> u64 {
 }
 
 pub fn Seeds.count_failure(edit self) { @failures += 1 }
+
+// The spare seeds, oldest first.
+pub spec fn Seeds.spares(self) -> [u64] { @spare.items() }

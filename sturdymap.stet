@@ -47,7 +47,10 @@ pub type SturdyMap<K: Key + Ordered + Owned, V: Owned> {
   claim @seeds.reseeding().failures <= @seeds.reseeding().max_failures
   // proved.stet claims the same of the two exceptions.
   claim every pub method except [get, get_or_insert] {
-    @obeys_growth_rule(old self) and @obeys_reseed_limit(old self) and @answers_floods(old self)
+    @obeys_growth_rule(old self)
+      and @obeys_reseed_limit(old self)
+      and @answers_floods(old self)
+      and @applies_the_right_remedy(old self)
   }
 
 // Makes an empty map that hashes its keys by `hash(key, seed)`. Seeds should be random and secret.
@@ -73,6 +76,7 @@ pub fn SturdyMap.new(
 pub fn SturdyMap.add_seed(edit self, seed: u64) fails RepeatedSeed {
   claim @has_entries_of(old self)
   claim @reseeding().spare_seeds == old @reseeding().spare_seeds + Int(succeeds)
+  claim @seeds.spares() == old @seeds.spares() + if succeeds { [seed] } else { [] }
 
   @seeds.add(seed)
 }
@@ -166,6 +170,7 @@ pub fn SturdyMap.reseeding(self) -> Reseeding { @seeds.reseeding() }
 
 // Reports the map's state, and each remedy with the reason for it. This may visit every bucket.
 pub fn SturdyMap.health(self) -> Health {
+  claim result.diagnosis == cause_of(@measures(), @reseeding())
   claim (result.diagnosis == :chance) == @may_be_chance()
   claim if @has_bucket_above(64) { result.diagnosis is not none }
 
@@ -194,9 +199,12 @@ fn SturdyMap.add(edit self, take key: K, hash: Hash, take value: V) {
   proved require hash == @hasher.hash(key) and not @keys().has(key)
   claim @keys() == old @keys() + [old key] and identical(@values(), old @values() + [old value])
   claim @obeys_growth_rule(old self) and @obeys_reseed_limit(old self) and @answers_floods(old self)
+  claim @applies_the_right_remedy(old self)
 
+  spec measured = @measures_with(key)
   @index.push(key, hash)
   @values.push(value)
+  prove @measures() == measured
   cause = @diagnosis() else return
   load = @load()
   match cause.remedy {
@@ -236,6 +244,7 @@ fn SturdyMap.reseed(edit self) -> Outcome {
 
 fn SturdyMap.diagnosis(self) -> Cause? {
   claim @has_bucket_above(64) == (@index.flooded_buckets > 0)
+  claim result == cause_of(@measures(), @reseeding())
 
   diagnose(@load(), @index.flooded_buckets, @reseeding())
 }
@@ -290,6 +299,59 @@ pub spec fn SturdyMap.answers_floods(self, before: SturdyMap<K, V>) -> Bool {
   (acted or not had_to_act) and every at, decision in @history.decisions {
     decision.cause != :chance or before.history.decisions.get(at) == decision
   }
+}
+
+// A new key makes the table grow exactly when it's full, and brings in the oldest spare seed
+// exactly when the seed is the suspect. No other call does either.
+pub spec fn SturdyMap.applies_the_right_remedy(self, before: SturdyMap<K, V>) -> Bool {
+  cause = if @key_added_since(before) is some(key) {
+    cause_of(before.measures_with(key), before.reseeding())
+  } else {
+    none
+  }
+
+  @load().buckets == before.load().buckets * (if cause == :full_table { 2 } else { 1 })
+    and if cause == :unlucky_seed {
+      before.seeds.spares() == [@hasher.seed] + @seeds.spares()
+    } else {
+      @hasher.seed == before.hasher.seed and before.seeds.spares().is_prefix_of(@seeds.spares())
+    }
+}
+
+// What a diagnosis goes by.
+pub spec data Measures { entries: Int, buckets: Int, crowded: Int, is_flooded: Bool }
+
+// The table in README.md.
+pub spec fn cause_of(measures: Measures, seeds: Reseeding) -> Cause? {
+  Measures { entries, buckets, crowded, is_flooded } = measures
+  if entries > 2 * buckets { return :full_table }
+  if crowded == 0 { return none }
+  if crowded <= 16 + entries / 16 and not is_flooded { return :chance }
+  if seeds.spare_seeds > 0 and seeds.failures < seeds.max_failures { return :unlucky_seed }
+  if seeds.failures == seeds.max_failures and seeds.failures >= 1 { return :weak_hash }
+  :undetermined
+}
+
+pub spec fn SturdyMap.measures(self) -> Measures {
+  Load { entries, buckets, crowded } = @load()
+  Measures { entries, buckets, crowded, is_flooded: @has_bucket_above(64) }
+}
+
+// What the map would measure if it took a new key, and applied no remedy.
+pub spec fn SturdyMap.measures_with(self, key: K) -> Measures {
+  (now, size) = (@measures(), @bucket_size_with(key))
+  Measures {
+    entries: now.entries + 1,
+    buckets: now.buckets,
+    crowded: now.crowded + (if size == 9 { 9 } else { Int(size > 9) }),
+    is_flooded: now.is_flooded or size > 64,
+  }
+}
+
+spec fn SturdyMap.bucket_size_with(self, key: K) -> Int { @index.size_for(@hasher.hash(key)) + 1 }
+
+spec fn SturdyMap.key_added_since(self, before: SturdyMap<K, V>) -> K? {
+  @keys().get(before.size())
 }
 
 // The table isn't full, and its crowding is slight both in total and in each bucket.

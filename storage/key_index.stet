@@ -563,6 +563,10 @@ pub spec fn KeyIndex.max_comparisons_at(self, home: Home) -> Int {
   @groups.get(home.group)?.packed_size(home.lane) else 0
 }
 
+pub spec fn KeyIndex.size_for(self, hash: Hash) -> Int {
+  if @groups.size > 0 { @size_at(@home(hash)) } else { 0 }
+}
+
 pub spec fn KeyIndex.size_at(self, home: Home) -> Int {
   if @spilled_bucket(home) is some(bucket) { return bucket.size() }
   @groups.get(home.group)?.packed_size(home.lane) else 0
