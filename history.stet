@@ -47,6 +47,7 @@ pub fn History.record(edit self, decision: Decision) { @decisions.push(decision)
 // An attacker can have a bucket made into a tree over and over. So between two rebuilds, the trees
 // for one cause share a decision, or the history could be made to fill memory.
 pub fn History.record_tree(edit self, cause: Cause, load: Load) {
+  claim @has_counted_tree(cause, load, old self)
   claim every at, decision in @decisions {
     decision.cause == cause or (old @decisions).get(at) == decision
   }
@@ -69,4 +70,17 @@ pub fn History.record_tree(edit self, cause: Cause, load: Load) {
 
 fn too_many_trees() -> never {
   panic("one line of the report can't count more than 2^56 trees")
+}
+
+// One more tree has been counted, and nothing else has changed. It went on its cause's line if
+// there has been one since the last rebuild, and otherwise on a new line.
+pub spec fn History.has_counted_tree(self, cause: Cause, load: Load, before: History) -> Bool {
+  was = before.decisions
+  latest = was.find_last_where(each => each.cause == cause or each.outcome is not :treeified(_))
+  if latest is some(at) and was[at].outcome is :treeified(times) {
+    return Size.of(times + 1) is some(more)
+      and @decisions == was.with_item_at(at, Decision { cause, load, outcome: :treeified(more) })
+  }
+
+  @decisions == was + [Decision { cause, load, outcome: :treeified(1) }]
 }

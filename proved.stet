@@ -60,6 +60,7 @@ pub fn write_through_get(edit map: SturdyMap<Text, Int>, key: Text, value: Int) 
   claim if map.keys().has(key) { map.value_of(key) == value }
   claim map.obeys_growth_rule(old map) and map.obeys_reseed_limit(old map)
   claim map.answers_floods(old map) and map.applies_the_right_remedy(old map)
+  claim map.reports_its_remedy(old map)
   claim every other: Text {
     other == key or map.value_of(other) == (old map).value_of(other)
   }
@@ -80,6 +81,7 @@ pub fn write_through_get_or_insert(
 
   claim map.obeys_growth_rule(old map) and map.obeys_reseed_limit(old map)
   claim map.answers_floods(old map) and map.applies_the_right_remedy(old map)
+  claim map.reports_its_remedy(old map)
   claim every other: Text {
     other == key or map.value_of(other) == (old map).value_of(other)
   }

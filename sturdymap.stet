@@ -51,6 +51,7 @@ pub type SturdyMap<K: Key + Ordered + Owned, V: Owned> {
       and @obeys_reseed_limit(old self)
       and @answers_floods(old self)
       and @applies_the_right_remedy(old self)
+      and @reports_its_remedy(old self)
   }
 
 // Makes an empty map that hashes its keys by `hash(key, seed)`. Seeds should be random and secret.
@@ -62,6 +63,7 @@ pub fn SturdyMap.new(
 ) -> SturdyMap<K, V> {
   claim result.size() == 0 and every key: K { result.value_of(key) is none }
   claim result.reseeding().failures == 0 and result.reseeding().max_failures == max_failed_reseeds
+  claim result.history.decisions.is_empty() and result.index.tree_count() == 0
 
   SturdyMap {
     index: KeyIndex.new(),
@@ -170,6 +172,9 @@ pub fn SturdyMap.reseeding(self) -> Reseeding { @seeds.reseeding() }
 
 // Reports the map's state, and each remedy with the reason for it. This may visit every bucket.
 pub fn SturdyMap.health(self) -> Health {
+  claim result.load == @load() and result.reseeding == @reseeding()
+  claim result.decisions == @history.decisions
+  claim result.trees == @index.spills.count(each => each.bucket.size() > 8)
   claim result.diagnosis == cause_of(@measures(), @reseeding())
   claim (result.diagnosis == :chance) == @may_be_chance()
   claim if @has_bucket_above(64) { result.diagnosis is not none }
@@ -199,12 +204,23 @@ fn SturdyMap.add(edit self, take key: K, hash: Hash, take value: V) {
   proved require hash == @hasher.hash(key) and not @keys().has(key)
   claim @keys() == old @keys() + [old key] and identical(@values(), old @values() + [old value])
   claim @obeys_growth_rule(old self) and @obeys_reseed_limit(old self) and @answers_floods(old self)
-  claim @applies_the_right_remedy(old self)
+  claim @applies_the_right_remedy(old self) and @reports_its_remedy(old self)
 
+  spec before = self
   spec measured = @measures_with(key)
+  spec joined = @bucket_size_with(key)
   @index.push(key, hash)
   @values.push(value)
-  prove @measures() == measured
+
+  // The map now measures just what the claims expect of it with this key.
+  prove every limit: Int {
+    @has_bucket_above(limit) == (before.has_bucket_above(limit) or joined > limit)
+  }
+
+  prove @measures() == measured and @index.bucket_size(hash) == joined
+  prove @index.tree_count() == before.index.tree_count() + Int(joined == 9)
+  prove @key_added_since(before) == old key
+
   cause = @diagnosis() else return
   load = @load()
   match cause.remedy {
@@ -318,6 +334,38 @@ pub spec fn SturdyMap.applies_the_right_remedy(self, before: SturdyMap<K, V>) ->
     }
 }
 
+// A call that grew the table, reseeded it or made a tree has said so in the report, with the cause
+// and the counts that it went by. Nothing else changes the report's history.
+pub spec fn SturdyMap.reports_its_remedy(self, before: SturdyMap<K, V>) -> Bool {
+  grew = @load().buckets != before.load().buckets
+  reseeded = @reseeding().spare_seeds < before.reseeding().spare_seeds
+  new_trees = @index.tree_count() - before.index.tree_count()
+  if not grew and not reseeded and new_trees <= 0 {
+    return @history.decisions == before.history.decisions
+  }
+
+  key = @key_added_since(before) else return false
+  measures = before.measures_with(key)
+  cause = cause_of(measures, before.reseeding()) else return false
+  crowded = Size.of(measures.crowded) else return false
+  load = Load { entries: @size(), buckets: before.load().buckets, crowded }
+  if not grew and not reseeded {
+    return new_trees == 1 and @history.has_counted_tree(cause, load, before.history)
+  }
+
+  outcome = @history.decisions.last()?.outcome else return false
+  @history.decisions == before.history.decisions + [Decision { cause, load, outcome }]
+    and match outcome {
+      :grew(after) => grew and after == @load()
+      :reseeded(after, helped, largest) => reseeded
+        and after == @load()
+        and helped == (@reseeding().failures == before.reseeding().failures)
+        and before.has_largest_bucket_with(key, largest.before)
+        and @has_largest_bucket(largest.after)
+      :treeified(_) => false
+    }
+}
+
 // What a diagnosis goes by.
 pub spec data Measures { entries: Int, buckets: Int, crowded: Int, is_flooded: Bool }
 
@@ -368,4 +416,10 @@ pub spec fn SturdyMap.has_bucket_above(self, limit: Int) -> Bool {
 
 spec fn SturdyMap.has_largest_bucket(self, size: Int) -> Bool {
   @has_bucket_above(size - 1) and not @has_bucket_above(size)
+}
+
+spec fn SturdyMap.has_largest_bucket_with(self, key: K, size: Int) -> Bool {
+  joined = @bucket_size_with(key)
+  not @has_bucket_above(size)
+    and (size == joined or (size > joined and @has_bucket_above(size - 1)))
 }
