@@ -174,6 +174,8 @@ pub fn SturdyMap.reseeding(self) -> Reseeding { @seeds.reseeding() }
 pub fn SturdyMap.health(self) -> Health {
   claim result.load == @load() and result.reseeding == @reseeding()
   claim result.decisions == @history.decisions
+  claim @index.is_searched_within(result.max_comparisons)
+    and not @index.is_searched_within(result.max_comparisons - 1)
   claim result.trees == @index.spills.count(each => each.bucket.size() > 8)
   claim result.diagnosis == cause_of(@measures(), @reseeding())
   claim (result.diagnosis == :chance) == @may_be_chance()
@@ -422,4 +424,16 @@ spec fn SturdyMap.has_largest_bucket_with(self, key: K, size: Int) -> Bool {
   joined = @bucket_size_with(key)
   not @has_bucket_above(size)
     and (size == joined or (size > joined and @has_bucket_above(size - 1)))
+}
+
+// The report gives away no seed, key or value. Two maps that have the same counts, history and
+// buckets give the same one, however those differ.
+pub proof fn report_keeps_secrets<K: Key + Ordered + Owned, V: Owned>(
+  a: SturdyMap<K, V>,
+  b: SturdyMap<K, V>,
+) {
+  require a.size() == b.size() and a.reseeding() == b.reseeding()
+  require a.history.decisions == b.history.decisions
+  require identical(a.index.groups, b.index.groups) and identical(a.index.spills, b.index.spills)
+  claim a.health() == b.health()
 }

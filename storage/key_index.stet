@@ -104,10 +104,10 @@ pub fn KeyIndex.largest_bucket(self) -> Size {
   most
 }
 
-// An upper bound on the comparisons of any search.
+// The bound on a search's comparisons in the worst bucket.
 pub fn KeyIndex.max_comparisons(self) -> Int {
   proved require @is_consistent()
-  claim @is_searched_within(result)
+  claim @is_searched_within(result) and not @is_searched_within(result - 1)
 
   var most: Int = @largest_packed_bucket()
   for spill in @spills { most = max(most, spill.bucket.max_comparisons()) }

@@ -1,4 +1,5 @@
-import ./hashes { filled_map }
+import sturdymap { SturdyMap }
+import ./hashes { constant_hash, filled_map }
 
 test "an empty map has nothing to explain" {
   expect "{filled_map(:good, [1], 0).health()}" == """
@@ -20,6 +21,13 @@ test "the report explains each choice, and is the same whatever the seeds are" (
     - At 17 entries in 8 buckets, 17 crowded: the table is full. Grew to 16 buckets (17 left crowded).
     - At 18 entries in 16 buckets, 18 crowded: the table has room, so the seed is suspect. Reseeded, which didn't help (18 left crowded, largest bucket 18 before and 18 after).
     """
+}
+
+test "the report is the same whatever the keys and values are" (first: i32, gap: u16, value: Int) {
+  var map = SturdyMap<Int, Int>.new(constant_hash, 1)
+  map.add_seed(2)
+  for n in 0..20 { _ = map.put(first + n * (Int(gap) + 1), value) }
+  expect "{map.health()}" == "{filled_map(:constant, [1, 2], 20).health()}"
 }
 
 test "trees that have different causes are explained apart" {
