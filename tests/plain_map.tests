@@ -1,0 +1,97 @@
+// What a map decides and reports, worked out from README.md and NOTES.md. It keeps only the size of
+// each bucket, and shares no code with the real map.
+import splitmix
+import sturdymap { Cause, Decision, LargestBucket, Load, Outcome, Reseeding }
+
+pub type PlainMap {
+  hash: fn(Int, u64) -> u64,
+  seed: u64,
+  max_failures: Size,
+  keys: Set<Int> = Set(),
+  sizes: List<Size> = [0, 0, 0, 0],
+  spares: List<u64> = [],
+  failures: Size = 0,
+  pub readonly decisions: List<Decision> = [],
+}
+
+pub fn PlainMap.new(take hash: fn(Int, u64) -> u64, seed: u64, max_failures: Size) -> PlainMap {
+  PlainMap { hash, seed, max_failures }
+}
+
+pub fn PlainMap.add_seed(edit self, seed: u64) { @spares.push(seed) }
+
+pub fn PlainMap.remove(edit self, key: Int) {
+  if not @keys.has(key) { return }
+  _ = @keys.swap_remove(key)
+  @sizes[@home(key)] -= 1
+}
+
+pub fn PlainMap.put(edit self, key: Int) {
+  if @keys.has(key) { return }
+  @keys.add(key)
+  @sizes[@home(key)] += 1
+  cause = @diagnosis() else return
+  load = @load()
+  match cause {
+    :full_table => @decisions.push(Decision { cause, load, outcome: @grow() })
+    :unlucky_seed => @decisions.push(Decision { cause, load, outcome: @reseed() })
+    :chance | :weak_hash | :undetermined => if @sizes[@home(key)] == 9 { @count_tree(cause, load) }
+  }
+}
+
+pub fn PlainMap.load(self) -> Load {
+  crowded = @sizes.sum(size => if size > 8 { size } else { 0 })
+  Load { entries: @keys.size, buckets: @sizes.size, crowded }
+}
+
+pub fn PlainMap.trees(self) -> Size { @sizes.count(size => size > 8) }
+
+pub fn PlainMap.reseeding(self) -> Reseeding {
+  Reseeding { spare_seeds: @spares.size, failures: @failures, max_failures: @max_failures }
+}
+
+pub fn PlainMap.diagnosis(self) -> Cause? {
+  Load { entries, buckets, crowded } = @load()
+  if entries > 2 * buckets { return :full_table }
+  if crowded == 0 { return none }
+  if crowded <= 16 + entries / 16 and @largest() <= 64 { return :chance }
+  if @spares.size > 0 and @failures < @max_failures { return :unlucky_seed }
+  if @failures == @max_failures and @failures > 0 { :weak_hash } else { :undetermined }
+}
+
+fn PlainMap.grow(edit self) -> Outcome {
+  @recount(@sizes.size * 2)
+  :grew(@load())
+}
+
+fn PlainMap.reseed(edit self) -> Outcome {
+  before = @largest()
+  @seed = @spares.remove(0)
+  @recount(@sizes.size)
+  failed = @load().crowded > 8 + @keys.size / 32 or @largest() > 32
+  if failed { @failures += 1 }
+  :reseeded(@load(), not failed, LargestBucket { before, after: @largest() })
+}
+
+fn PlainMap.count_tree(edit self, cause: Cause, load: Load) {
+  last_rebuild = @decisions.find_last_where(each => each.outcome is not :treeified(_)) else -1
+  for edit decision in @decisions[last_rebuild + 1..] {
+    if decision.cause == cause and decision.outcome is :treeified(times) {
+      decision = Decision { cause, load, outcome: :treeified(times + 1) }
+      return
+    }
+  }
+
+  @decisions.push(Decision { cause, load, outcome: :treeified(1) })
+}
+
+fn PlainMap.recount(edit self, buckets: Size) {
+  @sizes = List.filled(buckets, 0)
+  for key in @keys { @sizes[@home(key)] += 1 }
+}
+
+fn PlainMap.largest(self) -> Size { @sizes.max() else panic("a table has buckets") }
+
+fn PlainMap.home(self, key: Int) -> Size {
+  Int(splitmix.mix(@hash(key, @seed) ^ splitmix.mix(@seed)) % u64(@sizes.size))
+}
