@@ -103,6 +103,12 @@ pub fn is_within_reported_bound(map: SturdyMap<Text, Int>, key: Text) -> Bool {
   map.comparisons(key) <= map.health().max_comparisons
 }
 
+// The report gives away no seed, key or value, since it's the same whatever they are.
+pub proof fn report_keeps_secrets(a: SturdyMap<Text, Int>, b: SturdyMap<Text, Int>) {
+  require a.has_shape_of(b)
+  claim a.health() == b.health()
+}
+
 pub type Call =
   | add_seed(u64)
   | put(Text, Int)

@@ -426,14 +426,11 @@ spec fn SturdyMap.has_largest_bucket_with(self, key: K, size: Int) -> Bool {
     and (size == joined or (size > joined and @has_bucket_above(size - 1)))
 }
 
-// The report gives away no seed, key or value. Two maps that have the same counts, history and
-// buckets give the same one, however those differ.
-pub proof fn report_keeps_secrets<K: Key + Ordered + Owned, V: Owned>(
-  a: SturdyMap<K, V>,
-  b: SturdyMap<K, V>,
-) {
-  require a.size() == b.size() and a.reseeding() == b.reseeding()
-  require a.history.decisions == b.history.decisions
-  require identical(a.index.groups, b.index.groups) and identical(a.index.spills, b.index.spills)
-  claim a.health() == b.health()
+// The maps have the same counts, history and buckets. Their seeds, keys and values may differ.
+pub spec fn SturdyMap.has_shape_of(self, other: SturdyMap<K, V>) -> Bool {
+  @size() == other.size()
+    and @reseeding() == other.reseeding()
+    and @history.decisions == other.history.decisions
+    and identical(@index.groups, other.index.groups)
+    and identical(@index.spills, other.index.spills)
 }
