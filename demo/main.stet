@@ -19,7 +19,10 @@ fn count_visits(title: Str, take hash: fn(Text, u64) -> u64, seed: u64) {
   for visit in 0..300 { visits.get_or_insert("visitor-{visit % 60}", 0) += 1 }
 
   count = visits.get("visitor-7") else panic("visitor-7 was counted above")
-  Console.print("{title}: visitor-7 came {count} times\n{visits.health()}\n")
+  Console.print("{title}: visitor-7 came {count} times\n{visits.health()}")
+
+  _ = visits.remove("visitor-7")
+  Console.print("Without visitor-7, there are {visits.size()} visitors\n")
 }
 
 fn main() {
