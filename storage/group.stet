@@ -219,7 +219,6 @@ pub fn Group.unspill(edit self, lane: Lane, flat: Flat) {
   @toggle_spilled(lane)
   @remove(lane, @roster.first_slot(lane))
   for rank in 0..Int(flat.size) {
-    invariant @has_resized(lane, rank - 1, old self)
     invariant every p: Position, t: u8 {
       @has(lane, p, t) == any at in 0..rank { flat.positions[at] == p and flat.tags[at] == t }
     }

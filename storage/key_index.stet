@@ -258,6 +258,8 @@ fn KeyIndex.link_spilled(edit self, position: Position, hash: Hash) {
   bucket.add(@keys, position, hash)
   @crowded += bucket.crowded() - was_crowded
   if bucket.is_flooded() and not was_flooded { @flooded_buckets += 1 }
+
+  // The groups and the other spills are as they were, and so are still sound.
   prove @differs_only_in_spill(index, before)
   prove @has_sound_groups()
   prove @has_sound_spills()
@@ -327,6 +329,8 @@ inline fn KeyIndex.fill_gap(edit self, position: Position) {
 
   _ = @keys.swap_remove(position)
   _ = @hashes.swap_remove(position)
+
+  // Only the last entry's bucket has changed, and only in that entry's position.
   spec moved = before.home(before.hashes[last])
   prove is_swap_removal(before.keys, @keys, position)
     and is_swap_removal(before.hashes, @hashes, position)
@@ -507,7 +511,8 @@ spec fn KeyIndex.has_sound_groups(self) -> Bool {
   }
 }
 
-// Each spill has only the entries that belong there, and is the only one for its lane.
+// Each spill has only the entries that belong there, and is the only one for its lane, which has
+// its index.
 spec fn KeyIndex.has_sound_spills(self) -> Bool {
   every index, spill in @spills {
     spill.home.group < @groups.size
@@ -567,6 +572,7 @@ pub spec fn KeyIndex.size_for(self, hash: Hash) -> Int {
   if @groups.size > 0 { @size_at(@home(hash)) } else { 0 }
 }
 
+// How many entries a bucket has, whether it's packed or spilled.
 pub spec fn KeyIndex.size_at(self, home: Home) -> Int {
   if @spilled_bucket(home) is some(bucket) { return bucket.size() }
   @groups.get(home.group)?.packed_size(home.lane) else 0
@@ -649,6 +655,7 @@ spec fn spilled_positions(spills: [Spill]) -> [Position] {
   spilled_positions(spills[..spills.size - 1]) + last.bucket.positions()
 }
 
+// The first `count` spills have no entry twice, and none that belongs in a later spill.
 proof fn spilled_positions_differ<K: Key + Ordered + Owned>(index: KeyIndex<K>, count: Int) {
   spec all = spilled_positions(index.spills[..count])
 
@@ -667,12 +674,12 @@ proof fn spilled_positions_differ<K: Key + Ordered + Owned>(index: KeyIndex<K>, 
 
   if count > 0 {
     spilled_positions_differ(index, count - 1)
-    prove index.spills[..count][..count - 1] == index.spills[..count - 1]
     prove all
       == spilled_positions(index.spills[..count - 1]) + index.spills[count - 1].bucket.positions()
   }
 }
 
+// Looking through the groups and the spills is the same as asking each bucket for its size.
 proof fn has_bucket_above_by_size<K: Key + Ordered + Owned>(index: KeyIndex<K>) {
   require index.is_consistent()
   claim every limit: Int {
