@@ -55,12 +55,8 @@ pub fn History.record_tree(edit self, cause: Cause, load: Load) {
   for edit decision in reverse @decisions {
     :treeified(times) = decision.outcome else break
     if decision.cause == cause {
-      decision = Decision {
-        cause,
-        load,
-        outcome: :treeified(Size.of(times + 1) else too_many_trees()),
-      }
-
+      more = Size.of(times + 1) else too_many_trees()
+      decision = Decision { cause, load, outcome: :treeified(more) }
       return
     }
   }

@@ -1,5 +1,7 @@
 // Laws that can't be claims of one method. This file is only here for its proofs.
 
+// These cover the whole package. In sturdymap.stet they would also bind each program that imports
+// it, whose release would then fail on the guards of the functions that are inlined there.
 must only panic explicitly
 must terminate
 
