@@ -14,6 +14,7 @@
 6. The health report accounts for every remedy, and never gives away a seed or a key.
 7. A bucket of more than 64 entries is never put down to chance.
 8. A reseed that leaves a bucket of more than 32 entries counts as a failure.
+9. No keys, however they hash, make a call panic or hang, until the map runs out of room.
 
 ## Other rules
 - A table starts with 4 buckets and never shrinks.

@@ -106,12 +106,27 @@ Four buckets share one cache line, so a bucket takes 16 bytes, and an entry take
 
 - You get back what you last stored under a key until you remove it, and changing one key leaves the others alone.
 - Growing, reseeding and making or undoing a tree never lose, repeat or change an entry.
-- A lookup among n entries takes at most 8 comparisons, or 2 log2(n + 1) + 2 if that's more, and never more than the report says. That's by the search's own count, and it's only tested that the count is exact.
+- A lookup among n entries takes at most 8 comparisons, or 2 log2(n + 1) + 2 if that's more, and never more than the report says. `get` and `has` make exactly as many as `comparisons` says, and so do `put` and `get_or_insert` on a key that's there. The proof counts the calls of the two helpers that compare keys, and it's only tested that no comparison goes round them.
 - The table grows only when it has more than 2 entries for each bucket, however the keys collide.
-- The diagnosis is `chance` exactly when the table above says so. While a bucket holds more than 64 entries, the report names another cause, and no new remedy is put down to chance.
-- If a new key leaves any bucket above 64, and there was a seed that the map could try, then it has either tried it or grown.
+- The diagnosis is always the one in the table above. While a bucket holds more than 64 entries, it isn't `chance`, and no new remedy is put down to chance.
+- A new key makes the map grow or reseed exactly when that table says so, and no other call does. A reseed brings in the oldest spare seed.
 - A reseed counts as a failure exactly when it leaves too many entries crowded or a bucket of more than 32, and the seed never changes again once the count reaches the limit.
+- Each growth, reseed and new tree is in the report, with the right cause and counts, and nothing else changes its history. Trees share lines as NOTES.md says, and those that a growth or a reseed leaves are part of its line.
+- The report doesn't depend on the seeds, keys or values, except through which entries the buckets hold.
+- Every call ends, and no keys or hashes can make one panic, until the map is given more than 2^32 entries or one line of its report has counted 2^56 trees.
 
-The proofs are checked for a map from Text to Int, with a hash that may give any key any value under any seed (proved.stet). They're about calls that return. Some indexes and counts are still checked at run time, as are that a cache line has room for what's put in it, and that an entry which moves is found in its bucket. A map panics if it's given more than 2^32 entries.
+### Where the proofs stop
 
-Only tested: that the map does grow or reseed in the table's other cases, which cause it names when that isn't chance, the rest of the report's history and wording, that `hash_text` and `hash_bytes` are SipHash-1-3, and the speed. The tests also compare it with the built-in Map under hashes from good to constant, compare its packed table with a plain one, run a million colliding keys through it, and flood a million ordinary keys with 60,000 colliding ones.
+- They're checked for a map from Text to Int, with a hash that may give any key any value under any seed (proved.stet).
+- They assume that your hash function returns, and that memory and the stack don't run out. The only recursion goes down one tree, which has at most 65 levels.
+- They're about the report as data, and not its wording.
+
+`stet add` still tells you of 71 unproved guards, 2 loops that may not end and 2 calls of `panic`, because it doesn't read proved.stet. That file proves that the guards can't fail and that the loops end, and the two panics are the limits above. The guards stay in your program, and are checked at run time whatever your key type is.
+
+### Only tested
+
+- The report's wording, the order of the keys, and that `add_seed` refuses just the repeated seeds.
+- That `remove` makes as many comparisons as `comparisons` says, for a key that isn't there. Removing one that is, or adding a new one, may take further searches. Each is within the bound above, but no check adds them up.
+- That a new seed scatters the keys, that `hash_text` and `hash_bytes` are SipHash-1-3, and the speed.
+
+The tests also compare the map with the built-in Map under hashes from good to constant, compare its decisions and diagnosis with a plain model on up to thousands of keys, and compare its packed table with a plain one. Scripts measure the real work of lookups on long keys, run a million colliding keys through it, and flood a million ordinary keys with 60,000 colliding ones.
