@@ -19,7 +19,7 @@ fn long_key(number: Int) -> List<u8> { List.filled(40_000, u8(0)) + [u8(number)]
 
 // Under seed 1, the short keys' bucket is in the same group as the long keys'.
 fn long_or_short(key: List<u8>, _seed: u64) -> u64 {
-  if key.size > 1 { 0 } else { 4 }
+  if key.size > 1 { 0 } else { 5 }
 }
 
 // Seven short keys, and then the odd numbers below twice `size`, which all have the same hash.

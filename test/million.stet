@@ -32,8 +32,9 @@ fn flood_hash(key: Int, seed: u64, first_good_seed: u64) -> u64 {
   if key < 0 and seed < first_good_seed { 0 } else { hash_int(key, seed) }
 }
 
-// This flood is within the limit on the total of crowded entries.
-fn check_flood(first_good_seed: u64, expected_reseeds: Int, expected_cause: Cause) {
+// This flood is within the limit on the total of crowded entries. Under seeds 2 to 4, chance
+// crowds no other bucket.
+fn check_flood(first_good_seed: u64, expected_reseeds: Int, expected_cause: Cause?) {
   flood_size = 60_000
   var map = SturdyMap<Int, Int>.new(flood_hash(_, _, first_good_seed), 1)
   for seed in 2..=5 { map.add_seed(u64(seed)) }
@@ -47,12 +48,12 @@ fn check_flood(first_good_seed: u64, expected_reseeds: Int, expected_cause: Caus
     insist(map.remove(-key) == key, "no colliding entry was lost")
   }
 
-  insist(map.health().diagnosis == :chance, "a flood that's gone isn't held against the hash")
+  insist(map.health().diagnosis is none, "a flood that's gone isn't held against the hash")
 }
 
 fn main() {
   check_rules(hash_int, 0)
   check_rules(constant_hash, 3)
-  check_flood(first_good_seed: 2, expected_reseeds: 1, expected_cause: :chance)
+  check_flood(first_good_seed: 2, expected_reseeds: 1, expected_cause: none)
   check_flood(first_good_seed: 6, expected_reseeds: 3, expected_cause: :weak_hash)
 }

@@ -51,14 +51,14 @@ test "a flood that a new seed scatters takes one reseed" {
   expect largest_buckets(map) == [LargestBucket { before: 65, after: 9 }]
 }
 
-// One positive key shares the bucket of the negative ones, here and below.
+// Under seed 1, two positive keys share the bucket of the negative ones, here and below.
 test "a bucket of 64 may be chance, and one of 65 isn't" {
-  var map = flooded_map(10_000, colliding: 63, lasting: 0)
+  var map = flooded_map(10_000, colliding: 62, lasting: 0)
   expect map.health().diagnosis == :chance and map.reseeding().spare_seeds == 4
-  _ = map.put(-64, -64)
+  _ = map.put(-63, -63)
   expect reseeds(map) == [true]
   expect last_line(map) == """
-    At 10,064 entries in 8,192 buckets, 65 crowded: the table has room, so the seed is suspect. Reseeded, which helped (0 left crowded, largest bucket 65 before and 7 after).
+    At 10,063 entries in 8,192 buckets, 65 crowded: the table has room, so the seed is suspect. Reseeded, which helped (0 left crowded, largest bucket 65 before and 7 after).
     """
 }
 
@@ -67,7 +67,7 @@ test "a flood is undetermined if there's no seed to try, until it's removed" {
   expect map.health().diagnosis == :undetermined
   for key in 41..=100 {
     _ = map.remove(-key)
-    left_in_bucket = 141 - key
+    left_in_bucket = 142 - key
     expect map.health().diagnosis == if left_in_bucket > 64 { :undetermined } else { :chance }
   }
 }
@@ -85,15 +85,15 @@ test "a seed that comes after a flood is used at the next new key, in whatever b
 test "a reseed that leaves part of a flood has failed, though what's left may be chance" {
   map = flooded_map(10_000, colliding: 100, lasting: 40)
   expect reseeds(map) == [false]
-  expect largest_buckets(map) == [LargestBucket { before: 65, after: 41 }]
+  expect largest_buckets(map) == [LargestBucket { before: 65, after: 40 }]
   expect map.reseeding() == Reseeding { spare_seeds: 3, failures: 1, max_failures: 3 }
   expect map.health().diagnosis == :chance
 }
 
-// Under seed 2 as well, one positive key joins the colliding ones.
+// Under seed 2, no positive key joins the colliding ones.
 test "a reseed may leave a bucket of 32, but not one of 33" {
-  expect reseeds(flooded_map(10_000, colliding: 64, lasting: 31)) == [true]
-  expect reseeds(flooded_map(10_000, colliding: 64, lasting: 32)) == [false]
+  expect reseeds(flooded_map(10_000, colliding: 64, lasting: 32)) == [true]
+  expect reseeds(flooded_map(10_000, colliding: 64, lasting: 33)) == [false]
 }
 
 test "a reseed's line gives the largest bucket, wherever the new key went, with commas" {
@@ -101,7 +101,7 @@ test "a reseed's line gives the largest bucket, wherever the new key went, with 
   map.add_seed(2)
   _ = map.put(30_001, 30_001)
   expect last_line(map) == """
-    At 31,501 entries in 16,384 buckets, 1,513 crowded: the table has room, so the seed is suspect. Reseeded, which didn't help (1,221 left crowded, largest bucket 1,503 before and 1,203 after).
+    At 31,501 entries in 16,384 buckets, 1,529 crowded: the table has room, so the seed is suspect. Reseeded, which didn't help (1,219 left crowded, largest bucket 1,502 before and 1,200 after).
     """
 }
 

@@ -93,5 +93,6 @@ fn PlainMap.recount(edit self, buckets: Size) {
 fn PlainMap.largest(self) -> Size { @sizes.max() else panic("a table has buckets") }
 
 fn PlainMap.home(self, key: Int) -> Size {
-  Int(splitmix.mix(@hash(key, @seed) ^ splitmix.mix(@seed)) % u64(@sizes.size))
+  salt = splitmix.mix(@seed ^ 0xc2b6_5f1d_8e47_a939)
+  Int(splitmix.mix(splitmix.mix(@hash(key, @seed) ^ salt) ^ salt) % u64(@sizes.size))
 }
