@@ -126,7 +126,7 @@ Four buckets share one cache line, so a bucket takes 16 bytes, and an entry take
 ### Only tested
 
 - The report's wording, the order of the keys, and that `add_seed` refuses just the repeated seeds.
-- That `remove` makes as many comparisons as `comparisons` says, for a key that isn't there. Removing one that is, or adding a new one, may take further searches. Each is within the bound above, but no check adds them up.
+- That `remove` makes as many comparisons as `comparisons` says, for a key that isn't there. Removing one that is, or adding a new one, takes at most two searches, unless it makes a tree or rebuilds the table.
 - That a new seed scatters the keys, that `hash_text` and `hash_bytes` are SipHash-1-3, and the speed.
 
 The tests also compare the map with the built-in Map under hashes from good to constant, compare its decisions and diagnosis with a plain model on up to thousands of keys, and compare its packed table with a plain one. Scripts measure the real work of lookups on long keys, run a million colliding keys through it, and flood a million ordinary keys with 60,000 colliding ones.
