@@ -2,6 +2,8 @@
 
 ## Open questions
 - **Do failed reseeds count in total, or in a row?** SPEC.md says "a set number of times". They count in total, over the map's life, so that an attacker can't win more rebuilds by letting one succeed.
+- **Should reseeds that help be limited too?** SPEC.md only limits those that fail, so they aren't. Someone who keeps learning the seed can have the table rebuilt once for each spare seed, and each time the report and the set of seeds seen grow for good. A limit would bound that, but would leave the map with a leaked seed.
+- **Should the map mix in its seed by a cryptographic function?** It uses two rounds of SplitMix64, for speed, and that's all that guards `hash_int`. Someone who could time many calls might work out the seed, and crowd a bucket until the next reseed. SipHash would prevent that, and would slow every call.
 - **How do seeds get from the caller to the map?** SPEC.md doesn't say. The caller hands over spare seeds ahead of time, so an insertion never calls back or needs a source of randomness.
 - **What is "sparsely filled"?** The strictest reading is used: a table grows only when it's full, which is more than two entries for each bucket.
 
@@ -15,6 +17,7 @@
 7. A bucket of more than 64 entries is never put down to chance.
 8. A reseed that leaves a bucket of more than 32 entries counts as a failure.
 9. No keys, however they hash, make a call panic or hang, until the map runs out of room.
+10. Unless they know the seed, nobody can make keys with different hashes share a bucket more often than chance would.
 
 ## Other rules
 - A table starts with 4 buckets and never shrinks.

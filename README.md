@@ -35,7 +35,7 @@ The demo shows the reports for a good hash, an unlucky seed and a weak hash: `st
 | `load()`, `reseeding()` | Return the report's main counts in constant time. |
 | `comparisons(key)` | Says how many key comparisons a lookup takes. |
 
-Seeds should be random and secret. A long-running service can add one whenever `reseeding().spare_seeds` is 0. The report holds no key or seed, so you can log it, but don't show it to an attacker, since it tells them whether their keys collided.
+Seeds should be random and secret. A long-running service can check now and then, say once a minute, and add one if `reseeding().spare_seeds` is 0. The report holds no key or seed, so you can log it, but don't show it to an attacker, since it tells them whether their keys collided.
 
 `hash_text`, `hash_bytes` and `hash_int` come with the package. Any other key has to be `Key` and `Ordered`, and needs a hash function of your own:
 
@@ -78,7 +78,7 @@ No count tells chance from attack for certain, so these rules have limits:
 
 - An attack that keeps every bucket to 64 entries or fewer, and the total within its limit, is put down to chance. Trees still keep its lookups logarithmic.
 - If more than 32 keys collide under every seed, every reseed fails, however well it spreads the rest. With more than 64, a map that has enough seeds goes on to use up its failures and call the hash weak, however large it is.
-- Someone who learns the seed can make a map of any size reseed with just 65 keys, which rebuilds the whole table. That takes a spare seed each time, so the rate at which you add seeds limits how often it can happen.
+- Someone who learns the seed can make a map of any size reseed with just 65 keys, which rebuilds the whole table. That takes a spare seed each time, and adds to the report for good. A reseed that helps isn't a failure, so only the rate at which you add seeds limits how often it can happen.
 
 ## Speed
 
@@ -127,6 +127,7 @@ Four buckets share one cache line, so a bucket takes 16 bytes, and an entry take
 
 - The report's wording, the order of the keys, and that `add_seed` refuses just the repeated seeds.
 - That `remove` makes as many comparisons as `comparisons` says, for a key that isn't there. Removing one that is, or adding a new one, takes at most two searches, unless it makes a tree or rebuilds the table.
-- That a new seed scatters the keys, that `hash_text` and `hash_bytes` are SipHash-1-3, and the speed.
+- That keys with different hashes share a bucket only by chance, so that a new seed scatters them. The map mixes each hash with the seed by two rounds of SplitMix64, which isn't cryptographic.
+- That `hash_text` and `hash_bytes` are SipHash-1-3, and the speed.
 
-The tests also compare the map with the built-in Map under hashes from good to constant, compare its decisions and diagnosis with a plain model on up to thousands of keys, and compare its packed table with a plain one. Scripts measure the real work of lookups on long keys, run a million colliding keys through it, and flood a million ordinary keys with 60,000 colliding ones.
+The tests also compare the map with the built-in Map under hashes from good to constant, compare its decisions and diagnosis with a plain model on up to thousands of keys, and compare its packed table with a plain one. Scripts measure the real work of lookups, insertions and removals on long keys, run a million colliding keys through it, and flood a million ordinary keys with 60,000 colliding ones.
