@@ -2,12 +2,13 @@
 
 import ./policy { Cause, Load }
 
-// A remedy, and what came of it. Growing and reseeding rebuild every bucket, and make trees of
-// those that are still crowded afterward.
+// A remedy, and what came of it. Growing, shrinking and reseeding rebuild every bucket, and make
+// trees of those that are crowded afterward.
 pub type Outcome =
   | grew(after: Load)
   | reseeded(after: Load, helped: Bool, largest_bucket: LargestBucket)
   | treeified(times: Size)
+  | shrank(after: Load)
 
 // How many entries the largest bucket held just before a reseed, and just after it.
 pub data LargestBucket { before: Size, after: Size }
@@ -24,8 +25,8 @@ pub data Decision { cause: Cause, load: Load, outcome: Outcome }
 pub Decision is Shown {
   fn text(self) -> Text {
     action: Text = match @outcome {
-      :grew(after) =>
-        "Grew to {after.buckets.with_commas()} buckets ({after.crowded.with_commas()} left crowded)"
+      :grew(after) => "Grew to {describe_table(after)}"
+      :shrank(after) => "Shrank to {describe_table(after)}"
       :reseeded(after, true, largest) =>
         "Reseeded, which helped ({after.crowded.with_commas()} left crowded, {largest})"
       :reseeded(after, false, largest) =>
@@ -36,6 +37,10 @@ pub Decision is Shown {
 
     "At {@load}: {@cause.explanation()}. {action}."
   }
+}
+
+fn describe_table(load: Load) -> Text {
+  "{load.buckets.with_commas()} buckets ({load.crowded.with_commas()} left crowded)"
 }
 
 pub type History { pub readonly decisions: List<Decision> }

@@ -1,13 +1,18 @@
-// Works out why a table is crowded, and so which remedy it needs.
+// Works out why a table is crowded or the wrong size, and so which remedy it needs.
 
 import ./storage/bucket { flood_threshold }
 
 // A table with more entries than this for each bucket is full.
 const max_load = 2
 
-pub type Remedy = grow | reseed | treeify
+// A table with more buckets than this for each entry is mostly empty.
+const max_buckets_per_entry = 4
 
-// Why buckets are crowded.
+pub const min_buckets = 4
+
+pub type Remedy = grow | reseed | treeify | shrink
+
+// Why a remedy is needed. A diagnosis is one of the first five, which say why buckets are crowded.
 pub table Cause | remedy: Remedy {
   // There are too many entries for the buckets.
   full_table    | :grow
@@ -19,6 +24,8 @@ pub table Cause | remedy: Remedy {
   weak_hash     | :treeify
   // Only a new seed could tell the last two apart, and the map has none that it may try.
   undetermined  | :treeify
+  // There are far more buckets than the entries need.
+  mostly_empty  | :shrink
 }
 
 // The cause in words, as the health report gives it.
@@ -29,6 +36,7 @@ pub fn Cause.explanation(self) -> Str {
     :unlucky_seed => "the table has room, so the seed is suspect"
     :weak_hash => "new seeds didn't help, so the hash function is weak"
     :undetermined => "the seed or the hash function is at fault, and no other seed can be tried"
+    :mostly_empty => "the table is mostly empty"
   }
 }
 
@@ -46,6 +54,15 @@ pub Load is Shown {
 pub data Reseeding { spare_seeds: Size, failures: Size, max_failures: Size }
 
 pub fn Load.is_full(self) -> Bool { @entries > @buckets * max_load }
+
+pub fn Load.is_mostly_empty(self) -> Bool { @buckets > @entries * max_buckets_per_entry }
+
+// The smallest table that has at least this many buckets. A table's size is a power of two.
+pub fn table_of_at_least(least: Size) -> Size {
+  var buckets: Size = min_buckets
+  while buckets < least { buckets *= 2 }
+  buckets
+}
 
 // The most crowded entries that are put down to chance.
 //

@@ -1,7 +1,8 @@
 // A hash map that stays quick when its keys are unlucky or hostile.
 //
 // It measures its crowding after each new key. A full table grows, an unlucky seed is replaced, and
-// the buckets that a weak hash function crowds are kept as balanced trees.
+// the buckets that a weak hash function crowds are kept as balanced trees. A table that removals
+// leave mostly empty shrinks.
 //
 //     var visits = SturdyMap<Text, Int>.new(hash_text, secret_seed)
 //     visits.add_seed(another_secret_seed)
@@ -13,7 +14,7 @@ pub module
 import ./hasher { Hasher }
 import ./health
 import ./history { History }
-import ./policy { diagnose }
+import ./policy { diagnose, min_buckets, table_of_at_least }
 import ./seeded_siphash
 import ./seeds { Seeds }
 import ./storage/bucket { Hash, flat_capacity, is_logarithmic }
@@ -144,7 +145,7 @@ pub fn SturdyMap.get_or_insert<K: Key + Ordered + Owned + Copy, V: Owned>(
   @values[@values.size - 1]
 }
 
-// Removes a key, and returns its value.
+// Removes a key, and returns its value. If that leaves the table mostly empty, it shrinks.
 pub inline fn SturdyMap.remove(edit self, key: K) -> V? {
   claim identical(result, (old self).value_of(key)) and @value_of(key) is none
   claim every other: K {
@@ -154,7 +155,9 @@ pub inline fn SturdyMap.remove(edit self, key: K) -> V? {
   claim @size() == old @size() - Int(result is not none)
 
   position = try @index.swap_remove(key, @hasher.hash(key))
-  @values.swap_remove(position)
+  value = @values.swap_remove(position)
+  if @should_shrink() { @shrink() }
+  value
 }
 
 // How full and how crowded the table is. This takes constant time.
@@ -232,6 +235,7 @@ fn SturdyMap.add(edit self, take key: K, hash: Hash, take value: V) {
     :treeify => if @index.bucket_size(hash) == flat_capacity + 1 {
       @history.record_tree(cause, load)
     }
+    :shrink => never
   }
 }
 
@@ -239,8 +243,22 @@ fn SturdyMap.grow(edit self) -> Outcome {
   proved require @load().is_full()
   claim @has_entries_of(old self)
 
-  @index.grow()
+  @index.resize(2 * @index.bucket_count())
   :grew(@load())
+}
+
+inline fn SturdyMap.should_shrink(self) -> Bool {
+  load = @load()
+  load.is_mostly_empty() and load.buckets > min_buckets
+}
+
+fn SturdyMap.shrink(edit self) {
+  proved require @should_shrink()
+  claim @has_entries_of(old self)
+
+  load = @load()
+  @index.resize(table_of_at_least(load.entries))
+  @history.record(Decision { cause: :mostly_empty, load, outcome: :shrank(@load()) })
 }
 
 // A seed that doesn't help is still kept, since the old one may be known to an attacker.
@@ -364,7 +382,7 @@ pub spec fn SturdyMap.reports_its_remedy(self, before: SturdyMap<K, V>) -> Bool 
         and helped == (@reseeding().failures == before.reseeding().failures)
         and before.has_largest_bucket_with(key, largest.before)
         and @has_largest_bucket(largest.after)
-      :treeified(_) => false
+      :treeified(_) | :shrank(_) => false
     }
 }
 

@@ -13,6 +13,23 @@ test "a reseed scatters keys that were chosen by someone who knew the seed" {
   expect map.keys() == hostile and hostile.all(key => map.get(key) == -key)
 }
 
+test "a bucket that a shrink crowds becomes a tree, as part of that line" {
+  var map = SturdyMap<Int, Int>.new(hash_int, 1)
+  keys = List.filled_by(2000, key => key)
+  (kept, others) = (
+    keys.filter(key => map.hasher.hash(key).low % 16 == 0)[..15],
+    keys.filter(key => map.hasher.hash(key).low % 16 != 0)[..50],
+  )
+  for key in others + kept { _ = map.put(key, -key) }
+  for key in others { _ = map.remove(key) }
+
+  before = Load { entries: 15, buckets: 64, crowded: 0 }
+  after = Load { entries: 15, buckets: 16, crowded: 15 }
+  expect map.health().decisions.last()
+    == Decision { cause: :mostly_empty, load: before, outcome: :shrank(after) }
+  expect map.health().trees == 1 and kept.all(key => map.get(key) == -key)
+}
+
 // test/real_comparisons.py measures the work of `look_up`. Its keys differ only in their last byte,
 // and are so long that comparing them is nearly all of that work.
 fn long_key(number: Int) -> List<u8> { List.filled(40_000, u8(0)) + [u8(number)] }

@@ -1,9 +1,9 @@
 // A dense list of distinct keys, and a table of buckets that finds each key's position in it.
 //
-// The buckets hold only positions, so growing or rehashing builds new buckets and never moves a
+// The buckets hold only positions, so resizing or rehashing builds new buckets and never moves a
 // key. Nearly all are packed into groups. The few that don't fit there, which include every tree,
 // spill into a list. This module decides nothing: its caller supplies the hashes, and says when to
-// grow.
+// resize.
 
 import ./bucket {
   Bucket, Hash, flat_capacity, flat_lists_its_entries, is_logarithmic, searches_are_logarithmic,
@@ -169,12 +169,13 @@ pub inline fn KeyIndex.swap_remove(edit self, key: K, hash: Hash) -> Position? {
   position
 }
 
-pub fn KeyIndex.grow(edit self) {
-  proved require @is_valid() and @bucket_count() < 1 << 31
-  claim @is_valid() and @groups.size == 2 * old @groups.size
+// The number of buckets has to be a power of two, or some of them would never be used.
+pub fn KeyIndex.resize(edit self, buckets: Size) {
+  proved require @is_valid() and 0 < buckets < 1 << 32 and buckets % lane_count == 0
+  claim @is_valid() and @bucket_count() == buckets
   claim @keys == old @keys and @hashes == old @hashes
 
-  @rebuild(@groups.size * 2)
+  @rebuild(buckets / lane_count)
 }
 
 // Gives each key a new hash, and keeps the number of buckets.

@@ -40,7 +40,7 @@ test "the count of crowded entries follows a bucket into a tree and out again" {
 test "growing splits crowded buckets" {
   var index = index_of(40, key => hash_to(key))
   expect index.crowded == 40
-  index.grow()
+  index.resize(8)
   expect index.bucket_count() == 8 and index.crowded == 0
   expect_finds_all(index, key => hash_to(key))
 }
@@ -59,7 +59,7 @@ test "the count of flooded buckets follows additions, removals and rebuilds" {
   expect index.flooded_buckets == 2
   _ = index.swap_remove(0, hash_to(0))
   expect index.flooded_buckets == 1
-  index.grow()
+  index.resize(8)
   expect index.flooded_buckets == 0 and index.largest_bucket() == 64
   index.rehash(_ => hash_to(0))
   expect index.flooded_buckets == 1 and index.largest_bucket() == 129
@@ -89,7 +89,7 @@ type Homes = u64 where 1 <= it <= 40
 
 // A run touches that many keys, which are drawn at random.
 type Run = Int where 1 <= it <= 60
-type Step = push(Run) | remove(Run) | grow | rehash
+type Step = push(Run) | remove(Run) | grow | shrink | rehash
 
 test "it gives the plain index's answers" (homes: Homes, first_seed: u8, steps: List<Step>) {
   key_count = 100
@@ -109,8 +109,13 @@ test "it gives the plain index's answers" (homes: Homes, first_seed: u8, steps: 
         expect index.swap_remove(key, hash) == plain.swap_remove(key, hash)
       }
       :grow => if plain.buckets.size < 64 {
-        index.grow()
+        index.resize(plain.buckets.size * 2)
         plain.rebuild(plain.buckets.size * 2)
+      }
+      :shrink => {
+        buckets = max(plain.buckets.size / 4, 4)
+        index.resize(buckets)
+        plain.rebuild(buckets)
       }
       :rehash => {
         seed += 1
@@ -130,7 +135,7 @@ test "a full table gives the plain answers as keys come and go, and few buckets 
   // About half of the keys are there at any time, which is two for each bucket.
   key_count = 4096
   var index = KeyIndex<Int>.new(), plain = PlainIndex.new(), rng = random.new(1)
-  while index.bucket_count() < 1024 { index.grow() }
+  index.resize(1024)
   plain.rebuild(1024)
   for _ in 0..20 {
     for _ in 0..5000 {

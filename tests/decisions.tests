@@ -20,12 +20,14 @@ fn family_hash(key: Int, seed: u64) -> u64 {
 
 type Count = Int where 1 <= it <= 80
 
-// `put` and `count` add a family's next keys, and `remove` takes away its oldest.
+// `put` and `count` add a family's next keys, and `remove` takes away its oldest. `drain`
+// takes away most of the ordinary keys.
 type Step =
   | put(Family, Count)
   | count(Family, Count)
   | remove(Family, Count)
   | fill(Count)
+  | drain
   | add_seed(is_odd: Bool)
 
 // The real map beside the plain ones. Each family has the keys from `removed` up to `added`.
@@ -51,6 +53,7 @@ fn Trial.take_step(edit self, step: Step) {
     :count(family, count) => for _ in 0..count { @add(family, by_put: false) }
     :remove(family, count) => for _ in 0..count { @remove(family) }
     :fill(count) => for _ in 0..count * 5 { @add(:ordinary, by_put: true) }
+    :drain => for _ in 0..@count_of(:ordinary) * 19 / 20 { @remove(:ordinary) }
     :add_seed(is_odd) => {
       @seeds_given += 1
       seed = 1000 + 2 * @seeds_given + u64(is_odd)
@@ -66,6 +69,8 @@ fn Trial.take_step(edit self, step: Step) {
   expect @map.keys() == @entries.keys() and @map.values() == @entries.values()
   expect @entries.all((key, value) => @map.get(key) == value)
 }
+
+fn Trial.count_of(self, family: Family) -> Int { @added[Int(family)] - @removed[Int(family)] }
 
 fn Trial.add(edit self, family: Family, by_put: Bool) {
   key = Int(family) * family_size + @added[Int(family)]
@@ -121,8 +126,10 @@ test "they agree through every cause and outcome, with thousands of keys" {
   ]
   for step in steps { trial.take_step(step) }
 
+  expect trial.map.size() > 3000
+  trial.take_step(:drain)
+
   health = trial.map.health()
-  expect health.load.entries > 3000
   expect Cause.all.all(cause => health.decisions.any(each => each.cause == cause))
   expect [true, false].all(helped => {
     health.decisions.any(each => each.outcome is :reseeded(_, it_did, _) and it_did == helped)

@@ -1,7 +1,7 @@
 // These maps are so large that their colliding keys stay within the limit on the total of crowded
 // entries. Only the size of one bucket shows the attack.
 import sturdymap { LargestBucket, Reseeding, SturdyMap, hash_int }
-import ./hashes { reseeds }
+import ./hashes { last_line, reseeds }
 
 // Every negative key hashes to 0 under seed 1, and the first `lasting` of them do under any seed.
 fn flood_hash(key: Int, seed: u64, lasting: Int) -> u64 {
@@ -29,10 +29,6 @@ fn largest_buckets(map: SturdyMap<Int, Int>) -> List<LargestBucket> {
   map.health().decisions.filter_map(decision => {
     if decision.outcome is :reseeded(_, _, largest) { some(largest) } else { none }
   })
-}
-
-fn last_line(map: SturdyMap<Int, Int>) -> Text {
-  "{map.health().decisions.last() else panic("there has been no remedy")}"
 }
 
 test "a flood that no seed scatters is put down to a weak hash" {

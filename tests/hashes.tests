@@ -41,3 +41,24 @@ pub fn reseeds(map: SturdyMap<Int, Int>) -> List<Bool> {
     if decision.outcome is :reseeded(_, helped, _) { some(helped) } else { none }
   })
 }
+
+pub fn last_line(map: SturdyMap<Int, Int>) -> Text {
+  "{map.health().decisions.last() else panic("there has been no remedy")}"
+}
+
+// The entries at each shrink so far, and the buckets that it left.
+pub fn shrinks(map: SturdyMap<Int, Int>) -> List<(Int, Int)> {
+  map.health().decisions.filter_map(decision => {
+    :shrank(after) = decision.outcome else return none
+    some((Int(after.entries), Int(after.buckets)))
+  })
+}
+
+pub fn put_range(edit map: SturdyMap<Int, Int>, first: Int, last: Int) {
+  for key in first..=last { expect map.put(key, -key) is none }
+}
+
+// Removes the last key first, so that the others keep their places.
+pub fn remove_range(edit map: SturdyMap<Int, Int>, first: Int, last: Int) {
+  for key in reverse first..last + 1 { expect map.remove(key) == -key }
+}

@@ -24,6 +24,7 @@ pub fn PlainMap.remove(edit self, key: Int) {
   if not @keys.has(key) { return }
   _ = @keys.swap_remove(key)
   @sizes[@home(key)] -= 1
+  @shrink_if_mostly_empty()
 }
 
 pub fn PlainMap.put(edit self, key: Int) {
@@ -36,6 +37,7 @@ pub fn PlainMap.put(edit self, key: Int) {
     :full_table => @decisions.push(Decision { cause, load, outcome: @grow() })
     :unlucky_seed => @decisions.push(Decision { cause, load, outcome: @reseed() })
     :chance | :weak_hash | :undetermined => if @sizes[@home(key)] == 9 { @count_tree(cause, load) }
+    :mostly_empty => panic("that isn't a diagnosis")
   }
 }
 
@@ -62,6 +64,21 @@ pub fn PlainMap.diagnosis(self) -> Cause? {
 fn PlainMap.grow(edit self) -> Outcome {
   @recount(@sizes.size * 2)
   :grew(@load())
+}
+
+fn PlainMap.shrink_if_mostly_empty(edit self) {
+  load = @load()
+  if load.buckets <= 4 * load.entries or load.buckets == 4 { return }
+  @recount(first_power_of_two(size => size >= load.entries and size >= 4))
+  @decisions.push(Decision { cause: :mostly_empty, load, outcome: :shrank(@load()) })
+}
+
+fn first_power_of_two(will_do: fn(Int) -> Bool) -> Size {
+  for exponent in 0..40 {
+    if will_do(1 << exponent) { return 1 << exponent }
+  }
+
+  panic("no table is large enough")
 }
 
 fn PlainMap.reseed(edit self) -> Outcome {

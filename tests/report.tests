@@ -31,10 +31,11 @@ test "the report is the same whatever the keys and values are" (first: i32, gap:
 }
 
 test "trees that have different causes are explained apart" {
-  // The table is grown and emptied first, so that no rebuild comes between the three trees.
+  // The table is grown first, and each bucket is left with 8 entries, so that no rebuild comes
+  // between the three trees.
   var map = filled_map(:coarse, [1], 100)
-  for key in 0..100 { _ = map.remove(key) }
-  for key in 0..27 { _ = map.put(key, key) }
+  for key in 24..100 { _ = map.remove(key) }
+  for key in 24..27 { _ = map.put(key, key) }
   expect map.health().trees == 3
   expect map.health().decisions.last_items(2).map(decision => "{decision}").join("\n") == """
     At 25 entries in 64 buckets, 9 crowded: so little crowding may be chance. Made a tree.
