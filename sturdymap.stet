@@ -258,6 +258,8 @@ fn SturdyMap.shrink(edit self) {
 
   load = @load()
   @index.resize(table_of_at_least(load.entries))
+  @index.release_spare_room()
+  @values.shrink_to_fit()
   @history.record(Decision { cause: :mostly_empty, load, outcome: :shrank(@load()) })
 }
 

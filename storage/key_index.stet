@@ -178,6 +178,15 @@ pub fn KeyIndex.resize(edit self, buckets: Size) {
   @rebuild(buckets / lane_count)
 }
 
+// Gives back the memory that more keys than these once needed.
+pub fn KeyIndex.release_spare_room(edit self) {
+  claim identical(self, old self)
+
+  @keys.shrink_to_fit()
+  @hashes.shrink_to_fit()
+  @spills.shrink_to_fit()
+}
+
 // Gives each key a new hash, and keeps the number of buckets.
 pub fn KeyIndex.rehash(edit self, hash: pure fn(K) -> Hash) {
   proved require @is_valid()

@@ -1,5 +1,5 @@
 // Checks the rules on a million keys, which is more than the ordinary tests have time for.
-import sturdymap { Cause, SturdyMap, hash_int }
+import sturdymap { Cause, SturdyMap, hash_int, hash_text }
 
 const key_count = 1 << 20
 
@@ -51,9 +51,27 @@ fn check_flood(first_good_seed: u64, expected_reseeds: Int, expected_cause: Caus
   insist(map.health().diagnosis is none, "a flood that's gone isn't held against the hash")
 }
 
+fn check_shrinking() {
+  var map = SturdyMap<Text, Int>.new(hash_text, 1), shrank_to = List<Int>()
+  for n in 0..1000 { _ = map.put("user-{n}", n) }
+  for n in 0..1_000_000 { _ = map.put("stranger-{n}", n) }
+  for n in 0..1_000_000 {
+    buckets = map.load().buckets
+    insist(map.remove("stranger-{n}") == n, "no stranger's entry was lost")
+    if map.load().buckets != buckets { shrank_to.push(map.load().buckets) }
+  }
+
+  insist(shrank_to == [131_072, 32_768, 8192, 2048], "the table shrank as it emptied")
+  insist(map.size() == 1000, "only the first keys are left")
+  for n in 0..1000 {
+    insist(map.get("user-{n}") == n, "the first keys kept their values")
+  }
+}
+
 fn main() {
   check_rules(hash_int, 0)
   check_rules(constant_hash, 3)
   check_flood(first_good_seed: 2, expected_reseeds: 1, expected_cause: none)
   check_flood(first_good_seed: 6, expected_reseeds: 3, expected_cause: :weak_hash)
+  check_shrinking()
 }
