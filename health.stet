@@ -5,6 +5,8 @@ import ./policy { Cause, Load, Reseeding }
 
 pub data Health {
   load: Load,
+  // How many entries the caller has reserved room for.
+  reserved: Size,
   trees: Size,
   // No lookup takes more comparisons than this, until the map next changes.
   max_comparisons: Int,
@@ -19,8 +21,12 @@ pub Health is Shown {
   fn text(self) -> Text {
     comparisons = @max_comparisons.with_noun("comparison", "comparisons")
     Reseeding { spare_seeds, failures, max_failures } = @reseeding
-    var lines: List<Text> = [
-      "Load: {@load}",
+    var lines: List<Text> = ["Load: {@load}"]
+    if @reserved > 0 {
+      lines.push("Reserved: room for {@reserved.with_noun("entry", "entries")}")
+    }
+
+    lines += [
       "Lookups: at most {comparisons}, with {@trees.with_noun("tree", "trees")}",
       "Seeds: {spare_seeds} spare, and {failures} of {max_failures} allowed failures used",
       "Diagnosis: {@diagnosis?.explanation() else "no bucket is crowded"}",

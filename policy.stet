@@ -3,12 +3,12 @@
 import ./storage/bucket { flood_threshold }
 
 // A table with more entries than this for each bucket is full.
-const max_load = 2
+pub const max_load = 2
 
 // A table with more buckets than this for each entry is mostly empty.
 const max_buckets_per_entry = 4
 
-pub const min_buckets = 4
+const min_buckets = 4
 
 pub type Remedy = grow | reseed | treeify | shrink
 
@@ -26,6 +26,8 @@ pub table Cause | remedy: Remedy {
   undetermined  | :treeify
   // There are far more buckets than the entries need.
   mostly_empty  | :shrink
+  // The caller has reserved more room than the table has.
+  reserved      | :grow
 }
 
 // The cause in words, as the health report gives it.
@@ -37,6 +39,7 @@ pub fn Cause.explanation(self) -> Str {
     :weak_hash => "new seeds didn't help, so the hash function is weak"
     :undetermined => "the seed or the hash function is at fault, and no other seed can be tried"
     :mostly_empty => "the table is mostly empty"
+    :reserved => "room was reserved"
   }
 }
 

@@ -14,12 +14,14 @@ pub module
 import ./hasher { Hasher }
 import ./health
 import ./history { History }
-import ./policy { diagnose, min_buckets, table_of_at_least }
+import ./policy { diagnose, table_of_at_least }
+import ./reservation { Reservation }
 import ./seeded_siphash
 import ./seeds { Seeds }
 import ./storage/bucket { Hash, flat_capacity, is_logarithmic }
 import ./storage/compare { comparisons_made }
 import ./storage/key_index { KeyIndex }
+import ./storage/room
 import ./storage/tree { Position }
 
 // The parts of the health report.
@@ -33,6 +35,7 @@ pub type Load = policy.Load
 pub type Reseeding = policy.Reseeding
 
 pub type RepeatedSeed = seeds.RepeatedSeed
+pub type InvalidReservation = reservation.InvalidReservation
 
 // A key and its value are at the same position in `index.keys` and `values`.
 // `Key` rules out floats, since a NaN has no place in the order that a tree needs.
@@ -41,6 +44,7 @@ pub type SturdyMap<K: Key + Ordered + Owned, V: Owned> {
   values: List<V>,
   hasher: Hasher<K>,
   seeds: Seeds,
+  reservation: Reservation,
   history: History,
 }
   claim @index.is_valid() and @values.size == @index.keys.size
@@ -71,6 +75,7 @@ pub fn SturdyMap.new(
     values: [],
     hasher: Hasher.new(hash, seed),
     seeds: Seeds.new(seed, max_failed_reseeds),
+    reservation: Reservation.nothing(),
     history: History.new(),
   }
 }
@@ -82,6 +87,21 @@ pub fn SturdyMap.add_seed(edit self, seed: u64) fails RepeatedSeed {
   claim @seeds.spares() == old @seeds.spares() + if succeeds { [seed] } else { [] }
 
   @seeds.add(seed)
+}
+
+// Reserves room for this many entries in all, in place of any earlier reservation. The table won't
+// grow until it has more, and never shrinks below the size that they need.
+pub fn SturdyMap.reserve(edit self, entries: Int) fails InvalidReservation {
+  wanted = Reservation.new(entries)
+  load = @load()
+  if load.buckets < wanted.floor {
+    @history.record(Decision { cause: :reserved, load, outcome: @grow_to(wanted.floor) })
+  }
+
+  @reservation = wanted
+  if @should_shrink() { @shrink() }
+  @index.set_aside_room(wanted.entries)
+  room.set_aside(edit @values, wanted.entries)
 }
 
 pub fn SturdyMap.size(self) -> Size { @values.size }
@@ -186,6 +206,7 @@ pub fn SturdyMap.health(self) -> Health {
 
   Health {
     load: @load(),
+    reserved: @reservation.entries,
     trees: @index.tree_count(),
     max_comparisons: @index.max_comparisons(),
     reseeding: @reseeding(),
@@ -229,7 +250,7 @@ fn SturdyMap.add(edit self, take key: K, hash: Hash, take value: V) {
   cause = @diagnosis() else return
   load = @load()
   match cause.remedy {
-    :grow => @history.record(Decision { cause, load, outcome: @grow() })
+    :grow => @history.record(Decision { cause, load, outcome: @grow_to(2 * load.buckets) })
     :reseed => @history.record(Decision { cause, load, outcome: @reseed() })
     // A bucket makes itself a tree as it overflows, so that no diagnosis can leave a lookup slow.
     :treeify => if @index.bucket_size(hash) == flat_capacity + 1 {
@@ -239,17 +260,17 @@ fn SturdyMap.add(edit self, take key: K, hash: Hash, take value: V) {
   }
 }
 
-fn SturdyMap.grow(edit self) -> Outcome {
-  proved require @load().is_full()
+fn SturdyMap.grow_to(edit self, buckets: Size) -> Outcome {
+  proved require @load().buckets < buckets < 1 << 32 and buckets % 4 == 0
   claim @has_entries_of(old self)
 
-  @index.resize(2 * @index.bucket_count())
+  @index.resize(buckets)
   :grew(@load())
 }
 
 inline fn SturdyMap.should_shrink(self) -> Bool {
   load = @load()
-  load.is_mostly_empty() and load.buckets > min_buckets
+  load.is_mostly_empty() and load.buckets > @reservation.floor
 }
 
 fn SturdyMap.shrink(edit self) {
@@ -257,9 +278,9 @@ fn SturdyMap.shrink(edit self) {
   claim @has_entries_of(old self)
 
   load = @load()
-  @index.resize(table_of_at_least(load.entries))
-  @index.release_spare_room()
-  @values.shrink_to_fit()
+  @index.resize(table_of_at_least(max(load.entries, @reservation.floor)))
+  @index.give_back_room(@reservation.entries)
+  room.give_back(edit @values, @reservation.entries)
   @history.record(Decision { cause: :mostly_empty, load, outcome: :shrank(@load()) })
 }
 

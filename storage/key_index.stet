@@ -10,6 +10,7 @@ import ./bucket {
 }
 import ./compare { comparisons_made }
 import ./group { Group }
+import ./room
 import ./roster { Lane, lane_count, slot_count }
 import ./tree { Position, Search }
 
@@ -178,12 +179,20 @@ pub fn KeyIndex.resize(edit self, buckets: Size) {
   @rebuild(buckets / lane_count)
 }
 
-// Gives back the memory that more keys than these once needed.
-pub fn KeyIndex.release_spare_room(edit self) {
+// Sets aside room for this many keys in all.
+pub fn KeyIndex.set_aside_room(edit self, count: Size) {
   claim identical(self, old self)
 
-  @keys.shrink_to_fit()
-  @hashes.shrink_to_fit()
+  room.set_aside(edit @keys, count)
+  room.set_aside(edit @hashes, count)
+}
+
+// Gives back the memory that more keys once needed, except the room for `reserved` in all.
+pub fn KeyIndex.give_back_room(edit self, reserved: Size) {
+  claim identical(self, old self)
+
+  room.give_back(edit @keys, reserved)
+  room.give_back(edit @hashes, reserved)
   @spills.shrink_to_fit()
 }
 

@@ -1,5 +1,5 @@
 #!/usr/bin/env python3
-"""Checks that a map gives its memory back.
+"""Checks that a map gives its memory back, and keeps the room that's reserved.
 
 `stet eval --cost` gives the most heap memory that a call holds, which is the same on every run.
 """
@@ -19,3 +19,12 @@ def peaks(*lines):
 one, ten = peaks("flood_maps(1)", "flood_maps(10)")
 assert one > 1_000_000, "a flood no longer shows in the memory"
 assert (ten - one) / 9 < 10_000, f"a map keeps {(ten - one) // 9} bytes after a flood"
+
+# After a shrink, a map has room for the 600 values that are reserved, and little else.
+one, eleven = peaks("shrink_maps(1, 600)", "shrink_maps(11, 600)")
+kept = (eleven - one) // 10
+assert 600_000 < kept < 650_000, f"a map that reserved 600 KB keeps {kept} bytes"
+
+# Filling a reservation takes no more memory, apart from the few buckets that spill.
+empty, full = peaks("reserve_then_fill(20_000, 0)", "reserve_then_fill(20_000, 20_000)")
+assert full - empty < 20_000, f"filling a reservation took {full - empty} more bytes"

@@ -19,6 +19,7 @@ fn family_hash(key: Int, seed: u64) -> u64 {
 }
 
 type Count = Int where 1 <= it <= 80
+type Room = Int where 0 <= it <= 5000
 
 // `put` and `count` add a family's next keys, and `remove` takes away its oldest. `drain`
 // takes away most of the ordinary keys.
@@ -28,6 +29,7 @@ type Step =
   | remove(Family, Count)
   | fill(Count)
   | drain
+  | reserve(Room)
   | add_seed(is_odd: Bool)
 
 // The real map beside the plain ones. Each family has the keys from `removed` up to `added`.
@@ -54,6 +56,10 @@ fn Trial.take_step(edit self, step: Step) {
     :remove(family, count) => for _ in 0..count { @remove(family) }
     :fill(count) => for _ in 0..count * 5 { @add(:ordinary, by_put: true) }
     :drain => for _ in 0..@count_of(:ordinary) * 19 / 20 { @remove(:ordinary) }
+    :reserve(room) => {
+      @map.reserve(room)
+      @plain.reserve(room)
+    }
     :add_seed(is_odd) => {
       @seeds_given += 1
       seed = 1000 + 2 * @seeds_given + u64(is_odd)
@@ -65,7 +71,7 @@ fn Trial.take_step(edit self, step: Step) {
   health = @map.health()
   expect health.decisions == @plain.decisions and health.diagnosis == @plain.diagnosis()
   expect health.load == @plain.load() and health.trees == @plain.trees()
-  expect health.reseeding == @plain.reseeding()
+  expect health.reseeding == @plain.reseeding() and health.reserved == @plain.reserved
   expect @map.keys() == @entries.keys() and @map.values() == @entries.values()
   expect @entries.all((key, value) => @map.get(key) == value)
 }
@@ -127,7 +133,7 @@ test "they agree through every cause and outcome, with thousands of keys" {
   for step in steps { trial.take_step(step) }
 
   expect trial.map.size() > 3000
-  trial.take_step(:drain)
+  for step in [Step.drain, :reserve(5000), :reserve(0)] { trial.take_step(step) }
 
   health = trial.map.health()
   expect Cause.all.all(cause => health.decisions.any(each => each.cause == cause))

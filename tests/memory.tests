@@ -1,4 +1,5 @@
 // test/memory.py measures the memory that these functions hold.
+import sturdymap { SturdyMap, hash_int }
 import ./hashes { filled_map, put_range, remove_range }
 
 // Floods each map in turn, and keeps them all. Returns the entries that are left.
@@ -14,3 +15,31 @@ fn flood_maps(count: Int) -> Int {
 }
 
 expect flood_maps(2) == 20
+
+// A value is so large that the room for values stands out from the rest.
+type Page = [u8; 1000]
+
+// Each map is given 2,500 keys, and loses all but 10 before it's kept. Returns their entries.
+fn shrink_maps(count: Int, reserved: Int) -> Int {
+  maps = List.filled_by(count, _ => {
+    var map = SturdyMap<Int, Page>.new(hash_int, 1)
+    map.reserve(reserved)
+    for key in 0..2500 { _ = map.put(key, [0; 1000]) }
+    for key in 10..2500 { _ = map.remove(key) }
+    map
+  })
+
+  maps.sum(map => map.size())
+}
+
+expect shrink_maps(2, reserved: 600) == 20
+
+// Returns the entries, of which there are `added`.
+fn reserve_then_fill(reserved: Int, added: Int) -> Int {
+  var map = SturdyMap<Int, Int>.new(hash_int, 1)
+  map.reserve(reserved)
+  put_range(edit map, 1, added)
+  map.size()
+}
+
+expect reserve_then_fill(100, added: 50) == 50

@@ -11,6 +11,7 @@ type Step =
   | put_run(SmallKey)
   | remove_run(SmallKey)
   | add_seed(u8)
+  | reserve(u8)
 
 test "it agrees with the built-in Map, whatever the hash" (
   quality: Quality,
@@ -18,7 +19,7 @@ test "it agrees with the built-in Map, whatever the hash" (
   steps: List<Step>,
 ) {
   var map = SturdyMap<Int, Int>.new(hash_with(_, _, quality), seed)
-  var model = Map<Int, Int>(), seeds = Set.of([seed])
+  var model = Map<Int, Int>(), seeds = Set.of([seed]), reserved = 0
   for step in steps {
     match step {
       :put(key, value) => expect map.put(key, value) == model.put(key, value)
@@ -39,11 +40,20 @@ test "it agrees with the built-in Map, whatever the hash" (
         map.add_seed(spare)
         seeds.add(spare)
       }
+      :reserve(entries) => {
+        map.reserve(entries)
+        reserved = entries
+      }
     }
 
     expect map.size() == model.size
     expect map.keys() == model.keys() and map.values() == model.values()
     health = map.health()
+
+    // The table has room for what's reserved. If half of it would do, it isn't mostly empty.
+    buckets = health.load.buckets
+    expect buckets >= 4 and reserved <= 2 * buckets
+    expect buckets == 4 or reserved > buckets or buckets <= 4 * model.size
     for key in 0..124 {
       expect map.get(key) == model.get(key)
       expect map.comparisons(key) <= health.max_comparisons

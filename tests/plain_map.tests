@@ -11,6 +11,7 @@ pub type PlainMap {
   sizes: List<Size> = [0, 0, 0, 0],
   spares: List<u64> = [],
   failures: Size = 0,
+  pub readonly reserved: Size = 0,
   pub readonly decisions: List<Decision> = [],
 }
 
@@ -19,6 +20,17 @@ pub fn PlainMap.new(take hash: fn(Int, u64) -> u64, seed: u64, max_failures: Siz
 }
 
 pub fn PlainMap.add_seed(edit self, seed: u64) { @spares.push(seed) }
+
+pub fn PlainMap.reserve(edit self, entries: Size) {
+  @reserved = entries
+  load = @load()
+  if load.buckets < @floor() {
+    @recount(@floor())
+    @decisions.push(Decision { cause: :reserved, load, outcome: :grew(@load()) })
+  }
+
+  @shrink_if_mostly_empty()
+}
 
 pub fn PlainMap.remove(edit self, key: Int) {
   if not @keys.has(key) { return }
@@ -37,7 +49,7 @@ pub fn PlainMap.put(edit self, key: Int) {
     :full_table => @decisions.push(Decision { cause, load, outcome: @grow() })
     :unlucky_seed => @decisions.push(Decision { cause, load, outcome: @reseed() })
     :chance | :weak_hash | :undetermined => if @sizes[@home(key)] == 9 { @count_tree(cause, load) }
-    :mostly_empty => panic("that isn't a diagnosis")
+    :mostly_empty | :reserved => panic("that isn't a diagnosis")
   }
 }
 
@@ -68,9 +80,13 @@ fn PlainMap.grow(edit self) -> Outcome {
 
 fn PlainMap.shrink_if_mostly_empty(edit self) {
   load = @load()
-  if load.buckets <= 4 * load.entries or load.buckets == 4 { return }
-  @recount(first_power_of_two(size => size >= load.entries and size >= 4))
+  if load.buckets <= 4 * load.entries or load.buckets == @floor() { return }
+  @recount(first_power_of_two(size => size >= load.entries and size >= @floor()))
   @decisions.push(Decision { cause: :mostly_empty, load, outcome: :shrank(@load()) })
+}
+
+fn PlainMap.floor(self) -> Size {
+  first_power_of_two(size => size >= 4 and @reserved <= 2 * size)
 }
 
 fn first_power_of_two(will_do: fn(Int) -> Bool) -> Size {
