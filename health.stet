@@ -1,6 +1,6 @@
 // The health report. It holds only counts, and never a key, a hash or a seed, so it's safe to log.
 
-import ./history { Decision }
+import ./history { Decision, Totals }
 import ./policy { Cause, Load, Reseeding }
 
 pub data Health {
@@ -13,7 +13,9 @@ pub data Health {
   reseeding: Reseeding,
   // Why the table is crowded now, or none if it isn't.
   diagnosis: Cause?,
-  // The remedies so far, oldest first.
+  // The remedies that are too old to be in `decisions`.
+  earlier: Totals,
+  // Every failed reseed and the latest 64 other remedies, oldest first.
   decisions: List<Decision>,
 }
 
@@ -32,6 +34,7 @@ pub Health is Shown {
       "Diagnosis: {@diagnosis?.explanation() else "no bucket is crowded"}",
     ]
 
+    if @earlier != (Totals {}) { lines.push("- Earlier: {@earlier}.") }
     for decision in @decisions { lines.push("- {decision}") }
     lines.join("\n")
   }

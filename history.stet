@@ -1,6 +1,10 @@
-// The record of each remedy that a map has applied, and why.
+// The record of the remedies that a map has applied, and why.
 
 import ./policy { Cause, Load }
+
+// How many lines are kept, besides the failed reseeds. Without a limit, keys that came and went
+// would fill memory.
+const max_lines = 64
 
 // A remedy, and what came of it. Growing, shrinking and reseeding rebuild every bucket, and make
 // trees of those that are crowded afterward.
@@ -43,14 +47,61 @@ fn describe_table(load: Load) -> Text {
   "{load.buckets.with_commas()} buckets ({load.crowded.with_commas()} left crowded)"
 }
 
-pub type History { pub readonly decisions: List<Decision> }
+// These never drop out of the history. The caller limits how many there are.
+fn Decision.is_failed_reseed(self) -> Bool { @outcome is :reseeded(_, false, _) }
 
-pub fn History.new() -> History { History { decisions: [] } }
+// The remedies whose lines have dropped out of the history.
+pub data Totals { growths: Size = 0, shrinks: Size = 0, helpful_reseeds: Size = 0, trees: Size = 0 }
 
-pub fn History.record(edit self, decision: Decision) { @decisions.push(decision) }
+pub Totals is Shown {
+  fn text(self) -> Text {
+    counts = [
+      @growths.with_noun("growth"),
+      @shrinks.with_noun("shrink"),
+      @helpful_reseeds.with_noun("helpful reseed"),
+      @trees.with_noun("tree"),
+    ]
+
+    counts.join(", ")
+  }
+}
+
+fn Totals.add(edit self, outcome: Outcome) {
+  match outcome {
+    :grew(_) => @growths = add_counts(@growths, 1)
+    :shrank(_) => @shrinks = add_counts(@shrinks, 1)
+    :reseeded(_, true, _) => @helpful_reseeds = add_counts(@helpful_reseeds, 1)
+    :reseeded(_, false, _) => never
+    :treeified(times) => @trees = add_counts(@trees, times)
+  }
+}
+
+pub type History { pub readonly earlier: Totals, pub readonly decisions: List<Decision> }
+
+pub fn History.new() -> History { History { earlier: Totals {}, decisions: [] } }
+
+// Adds a line, and moves the one that it pushes past the limit into the totals.
+pub fn History.record(edit self, decision: Decision) {
+  @decisions.push(decision)
+  if decision.is_failed_reseed() { return }
+  at = line_past_the_limit(@decisions) else return
+  @earlier.add(@decisions.remove(at).outcome)
+}
+
+// This searches from the end, so that it doesn't visit the old failed reseeds over and over.
+fn line_past_the_limit(decisions: [Decision]) -> Size? {
+  var newer = 0
+  for at, decision in reverse decisions {
+    if decision.is_failed_reseed() { continue }
+    if newer == max_lines { return at }
+    newer += 1
+  }
+
+  none
+}
 
 // An attacker can have a bucket made into a tree over and over. So between two rebuilds, the trees
-// for one cause share a decision, or the history could be made to fill memory.
+// for one cause share a decision, or they would push the other lines out of the history.
 pub fn History.record_tree(edit self, cause: Cause, load: Load) {
   claim @has_counted_tree(cause, load, old self)
   claim every at, decision in @decisions {
@@ -60,8 +111,7 @@ pub fn History.record_tree(edit self, cause: Cause, load: Load) {
   for edit decision in reverse @decisions {
     :treeified(times) = decision.outcome else break
     if decision.cause == cause {
-      more = Size.of(times + 1) else too_many_trees()
-      decision = Decision { cause, load, outcome: :treeified(more) }
+      decision = Decision { cause, load, outcome: :treeified(add_counts(times, 1)) }
       return
     }
   }
@@ -69,8 +119,10 @@ pub fn History.record_tree(edit self, cause: Cause, load: Load) {
   @record(Decision { cause, load, outcome: :treeified(1) })
 }
 
-fn too_many_trees() -> never {
-  panic("one line of the report can't count more than 2^56 trees")
+fn add_counts(a: Size, b: Size) -> Size { Size.of(a + b) else too_many_remedies() }
+
+fn too_many_remedies() -> never {
+  panic("one line of the report can't count more than 2^56 remedies of a kind")
 }
 
 // One more tree has been counted, and nothing else has changed. It went on its cause's line if

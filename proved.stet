@@ -123,7 +123,11 @@ pub type Call =
 // The only recursion goes down one tree.
 pub fn make_call(edit map: SturdyMap<Text, Int>, call: Call) {
   claim terminates
-  claim never panics except [key_index.too_many_entries, history.too_many_trees, "deep recursion"]
+  claim never panics except [
+    key_index.too_many_entries,
+    history.too_many_remedies,
+    "deep recursion",
+  ]
   claim before key_index.too_many_entries() { (old map).size() == 1 << 32 }
 
   match call {

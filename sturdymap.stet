@@ -29,6 +29,7 @@ pub type Health = health.Health
 pub type Decision = history.Decision
 pub type Outcome = history.Outcome
 pub type LargestBucket = history.LargestBucket
+pub type Totals = history.Totals
 pub type Cause = policy.Cause
 pub type Remedy = policy.Remedy
 pub type Load = policy.Load
@@ -193,7 +194,7 @@ pub fn SturdyMap.load(self) -> Load {
 // The spare seeds that are left, and the reseeds that have failed. This takes constant time.
 pub fn SturdyMap.reseeding(self) -> Reseeding { @seeds.reseeding() }
 
-// Reports the map's state, and each remedy with the reason for it. This may visit every bucket.
+// Reports the map's state, and its remedies with the reasons for them. This may visit every bucket.
 pub fn SturdyMap.health(self) -> Health {
   claim result.load == @load() and result.reseeding == @reseeding()
   claim result.decisions == @history.decisions
@@ -211,6 +212,7 @@ pub fn SturdyMap.health(self) -> Health {
     max_comparisons: @index.max_comparisons(),
     reseeding: @reseeding(),
     diagnosis: @diagnosis(),
+    earlier: @history.earlier,
     decisions: @history.decisions,
   }
 }

@@ -22,7 +22,7 @@ type Count = Int where 1 <= it <= 80
 type Room = Int where 0 <= it <= 5000
 
 // `put` and `count` add a family's next keys, and `remove` takes away its oldest. `drain`
-// takes away most of the ordinary keys.
+// takes away most of the ordinary keys, and `swing` resizes the table over and over.
 type Step =
   | put(Family, Count)
   | count(Family, Count)
@@ -30,6 +30,7 @@ type Step =
   | fill(Count)
   | drain
   | reserve(Room)
+  | swing(Count)
   | add_seed(is_odd: Bool)
 
 // The real map beside the plain ones. Each family has the keys from `removed` up to `added`.
@@ -56,9 +57,9 @@ fn Trial.take_step(edit self, step: Step) {
     :remove(family, count) => for _ in 0..count { @remove(family) }
     :fill(count) => for _ in 0..count * 5 { @add(:ordinary, by_put: true) }
     :drain => for _ in 0..@count_of(:ordinary) * 19 / 20 { @remove(:ordinary) }
-    :reserve(room) => {
-      @map.reserve(room)
-      @plain.reserve(room)
+    :reserve(room) => @reserve(room)
+    :swing(count) => for n in 0..count {
+      @reserve(if n % 2 == 0 { 8 * @entries.size + 9 } else { 0 })
     }
     :add_seed(is_odd) => {
       @seeds_given += 1
@@ -69,11 +70,17 @@ fn Trial.take_step(edit self, step: Step) {
   }
 
   health = @map.health()
-  expect health.decisions == @plain.decisions and health.diagnosis == @plain.diagnosis()
+  expect (health.earlier, health.decisions) == @plain.history()
+  expect health.diagnosis == @plain.diagnosis()
   expect health.load == @plain.load() and health.trees == @plain.trees()
   expect health.reseeding == @plain.reseeding() and health.reserved == @plain.reserved
   expect @map.keys() == @entries.keys() and @map.values() == @entries.values()
   expect @entries.all((key, value) => @map.get(key) == value)
+}
+
+fn Trial.reserve(edit self, room: Size) {
+  @map.reserve(room)
+  @plain.reserve(room)
 }
 
 fn Trial.count_of(self, family: Family) -> Int { @added[Int(family)] - @removed[Int(family)] }
@@ -140,4 +147,10 @@ test "they agree through every cause and outcome, with thousands of keys" {
   expect [true, false].all(helped => {
     health.decisions.any(each => each.outcome is :reseeded(_, it_did, _) and it_did == helped)
   })
+
+  // Each of those lines then drops out, except for the failed reseeds.
+  for _ in 0..35 { trial.take_step(:swing(2)) }
+  earlier = trial.map.health().earlier
+  expect earlier.growths > 0 and earlier.shrinks > 0 and earlier.helpful_reseeds > 0
+  expect earlier.trees > health.decisions.count(each => each.outcome is :treeified(_))
 }

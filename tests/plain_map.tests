@@ -1,7 +1,7 @@
 // What a map decides and reports, worked out from README.md and NOTES.md. It keeps only the size of
 // each bucket, and shares no code with the real map.
 import splitmix
-import sturdymap { Cause, Decision, LargestBucket, Load, Outcome, Reseeding }
+import sturdymap { Cause, Decision, LargestBucket, Load, Outcome, Reseeding, Totals }
 
 pub type PlainMap {
   hash: fn(Int, u64) -> u64,
@@ -12,7 +12,8 @@ pub type PlainMap {
   spares: List<u64> = [],
   failures: Size = 0,
   pub readonly reserved: Size = 0,
-  pub readonly decisions: List<Decision> = [],
+  // Every line that there has ever been.
+  decisions: List<Decision> = [],
 }
 
 pub fn PlainMap.new(take hash: fn(Int, u64) -> u64, seed: u64, max_failures: Size) -> PlainMap {
@@ -62,6 +63,28 @@ pub fn PlainMap.trees(self) -> Size { @sizes.count(size => size > 8) }
 
 pub fn PlainMap.reseeding(self) -> Reseeding {
   Reseeding { spare_seeds: @spares.size, failures: @failures, max_failures: @max_failures }
+}
+
+// The report's totals and lines.
+pub fn PlainMap.history(self) -> (Totals, List<Decision>) {
+  var totals = Totals {}, lines = List<Decision>()
+  var to_drop = @decisions.count(each => each.outcome is not :reseeded(_, false, _)) - 64
+  for decision in @decisions {
+    if to_drop <= 0 or decision.outcome is :reseeded(_, false, _) {
+      lines.push(decision)
+      continue
+    }
+
+    to_drop -= 1
+    match decision.outcome {
+      :grew(_) => totals.growths += 1
+      :shrank(_) => totals.shrinks += 1
+      :reseeded(_, _, _) => totals.helpful_reseeds += 1
+      :treeified(times) => totals.trees += times
+    }
+  }
+
+  (totals, lines)
 }
 
 pub fn PlainMap.diagnosis(self) -> Cause? {
