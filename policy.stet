@@ -62,8 +62,19 @@ pub fn Load.is_mostly_empty(self) -> Bool { @buckets > @entries * max_buckets_pe
 
 // The smallest table that has at least this many buckets. A table's size is a power of two.
 pub fn table_of_at_least(least: Size) -> Size {
+  proved require least <= 1 << 32
+  claim result.is_power_of_two() and result % 4 == 0 and result >= 4 and result >= least
+  claim result == 4 or result / 2 < least
+
   var buckets: Size = min_buckets
-  while buckets < least { buckets *= 2 }
+  while buckets < least {
+    invariant buckets.is_power_of_two() and buckets % 4 == 0 and buckets >= 4
+    invariant buckets == 4 or buckets / 2 < least
+    decreases least - buckets
+
+    buckets *= 2
+  }
+
   buckets
 }
 

@@ -62,7 +62,9 @@ pub fn write_through_get(edit map: SturdyMap<Text, Int>, key: Text, value: Int) 
   claim if map.keys().has(key) { map.value_of(key) == value }
   claim map.obeys_growth_rule(old map) and map.obeys_reseed_limit(old map)
   claim map.answers_floods(old map) and map.applies_the_right_remedy(old map)
-  claim map.reports_its_remedy(old map)
+  claim map.reports_its_remedy(old map) and map.accounts_for_its_remedy(old map)
+  claim map.has_reservation_of(old map)
+  claim if (old map).is_in_proportion() { map.is_in_proportion() }
   claim every other: Text {
     other == key or map.value_of(other) == (old map).value_of(other)
   }
@@ -83,7 +85,9 @@ pub fn write_through_get_or_insert(
 
   claim map.obeys_growth_rule(old map) and map.obeys_reseed_limit(old map)
   claim map.answers_floods(old map) and map.applies_the_right_remedy(old map)
-  claim map.reports_its_remedy(old map)
+  claim map.reports_its_remedy(old map) and map.accounts_for_its_remedy(old map)
+  claim map.has_reservation_of(old map)
+  claim if (old map).is_in_proportion() { map.is_in_proportion() }
   claim every other: Text {
     other == key or map.value_of(other) == (old map).value_of(other)
   }
@@ -113,6 +117,7 @@ pub proof fn report_keeps_secrets(a: SturdyMap<Text, Int>, b: SturdyMap<Text, In
 
 pub type Call =
   | add_seed(u64)
+  | reserve(Int)
   | put(Text, Int)
   | remove(Text)
   | get_or_insert(Text, Int)
@@ -132,6 +137,7 @@ pub fn make_call(edit map: SturdyMap<Text, Int>, call: Call) {
 
   match call {
     :add_seed(seed) => map.add_seed(seed) catch _ {}
+    :reserve(entries) => map.reserve(entries) catch _ {}
     :put(key, value) => _ = map.put(key, value)
     :remove(key) => _ = map.remove(key)
     :get_or_insert(key, value) => _ = map.get_or_insert(key, value)

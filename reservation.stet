@@ -7,6 +7,10 @@ const max_entries = 1 << 32
 
 // The floor is kept, since each removal from a mostly empty table needs it.
 pub type Reservation { pub readonly entries: Size, pub readonly floor: Size }
+  claim @entries <= 1 << 32
+  // The floor is the smallest power of two, 4 or more, at which the entries aren't a full table.
+  claim @floor.is_power_of_two() and @floor % 4 == 0 and @floor >= 4
+  claim @entries <= 2 * @floor and (@floor == 4 or @entries > @floor)
 
 // The number of entries is negative, or more than 2^32.
 pub data InvalidReservation { entries: Int }

@@ -20,7 +20,7 @@ import ./seeded_siphash
 import ./seeds { Seeds }
 import ./storage/bucket { Hash, flat_capacity, is_logarithmic }
 import ./storage/compare { comparisons_made }
-import ./storage/key_index { KeyIndex }
+import ./storage/key_index { KeyIndex, is_swap_removal }
 import ./storage/room
 import ./storage/tree { Position }
 
@@ -51,13 +51,19 @@ pub type SturdyMap<K: Key + Ordered + Owned, V: Owned> {
   claim @index.is_valid() and @values.size == @index.keys.size
   claim every position, key in @index.keys { @index.hashes.get(position) == @hasher.hash(key) }
   claim @seeds.reseeding().failures <= @seeds.reseeding().max_failures
-  // proved.stet claims the same of the two exceptions.
+  // proved.stet claims the same of `get` and `get_or_insert`, here and below.
   claim every pub method except [get, get_or_insert] {
-    @obeys_growth_rule(old self)
-      and @obeys_reseed_limit(old self)
+    @obeys_reseed_limit(old self)
       and @answers_floods(old self)
-      and @applies_the_right_remedy(old self)
       and @reports_its_remedy(old self)
+      and @accounts_for_its_remedy(old self)
+      and if (old self).is_in_proportion() { @is_in_proportion() }
+  }
+  // `reserve` has its own claims on the table's size and the seeds.
+  claim every pub method except [get, get_or_insert, reserve] {
+    @has_reservation_of(old self)
+      and @obeys_growth_rule(old self)
+      and @applies_the_right_remedy(old self)
   }
 
 // Makes an empty map that hashes its keys by `hash(key, seed)`. Seeds should be random and secret.
@@ -70,6 +76,8 @@ pub fn SturdyMap.new(
   claim result.size() == 0 and every key: K { result.value_of(key) is none }
   claim result.reseeding().failures == 0 and result.reseeding().max_failures == max_failed_reseeds
   claim result.history.decisions.is_empty() and result.index.tree_count() == 0
+  claim result.history.earlier == Totals {}
+  claim result.reservation.entries == 0 and result.is_in_proportion()
 
   SturdyMap {
     index: KeyIndex.new(),
@@ -93,6 +101,20 @@ pub fn SturdyMap.add_seed(edit self, seed: u64) fails RepeatedSeed {
 // Reserves room for this many entries in all, in place of any earlier reservation. The table won't
 // grow until it has more, and never shrinks below the size that they need.
 pub fn SturdyMap.reserve(edit self, entries: Int) fails InvalidReservation {
+  spec buckets = old @load().buckets
+
+  claim fails == (entries < 0 or entries > 1 << 32)
+  claim if fails { identical(self, old self) }
+  claim @has_entries_of(old self) and @has_seeds_of(old self)
+  claim if succeeds {
+    @reservation.entries == entries
+      and if buckets < @reservation.floor {
+        @load().buckets == @reservation.floor
+      } else {
+        @shrank_if_mostly_empty(buckets)
+      }
+  }
+
   wanted = Reservation.new(entries)
   load = @load()
   if load.buckets < wanted.floor {
@@ -174,6 +196,14 @@ pub inline fn SturdyMap.remove(edit self, key: K) -> V? {
   }
 
   claim @size() == old @size() - Int(result is not none)
+  claim @has_seeds_of(old self)
+  claim if (old @keys()).find(key) is some(at) {
+    Position.of(at) is some(gap) and is_swap_removal(old @keys(), @keys(), gap)
+  }
+
+  claim if @load().buckets != old @load().buckets {
+    @history.decisions.last()?.load.crowded == (old self).crowded_without(key)
+  }
 
   position = try @index.swap_remove(key, @hasher.hash(key))
   value = @values.swap_remove(position)
@@ -197,7 +227,8 @@ pub fn SturdyMap.reseeding(self) -> Reseeding { @seeds.reseeding() }
 // Reports the map's state, and its remedies with the reasons for them. This may visit every bucket.
 pub fn SturdyMap.health(self) -> Health {
   claim result.load == @load() and result.reseeding == @reseeding()
-  claim result.decisions == @history.decisions
+  claim result.decisions == @history.decisions and result.earlier == @history.earlier
+  claim result.reserved == @reservation.entries
   claim @index.is_searched_within(result.max_comparisons)
     and not @index.is_searched_within(result.max_comparisons - 1)
   claim result.trees == @index.spills.count(each => each.bucket.size() > 8)
@@ -233,6 +264,7 @@ fn SturdyMap.add(edit self, take key: K, hash: Hash, take value: V) {
   claim @keys() == old @keys() + [old key] and identical(@values(), old @values() + [old value])
   claim @obeys_growth_rule(old self) and @obeys_reseed_limit(old self) and @answers_floods(old self)
   claim @applies_the_right_remedy(old self) and @reports_its_remedy(old self)
+  claim @accounts_for_its_remedy(old self)
 
   spec before = self
   spec measured = @measures_with(key)
@@ -277,10 +309,10 @@ inline fn SturdyMap.should_shrink(self) -> Bool {
 
 fn SturdyMap.shrink(edit self) {
   proved require @should_shrink()
-  claim @has_entries_of(old self)
+  claim @has_entries_of(old self) and @shrank_if_mostly_empty(old @load().buckets)
 
   load = @load()
-  @index.resize(table_of_at_least(max(load.entries, @reservation.floor)))
+  @index.resize(max(table_of_at_least(load.entries), @reservation.floor))
   @index.give_back_room(@reservation.entries)
   room.give_back(edit @values, @reservation.entries)
   @history.record(Decision { cause: :mostly_empty, load, outcome: :shrank(@load()) })
@@ -329,10 +361,37 @@ pub spec fn SturdyMap.has_entries_of(self, before: SturdyMap<K, V>) -> Bool {
   @keys() == before.keys() and identical(@values(), before.values())
 }
 
-// The table has kept its size, unless it would have had more than two entries for each bucket.
+// The seed, the spare seeds and the failures are as they were.
+pub spec fn SturdyMap.has_seeds_of(self, before: SturdyMap<K, V>) -> Bool {
+  @hasher.seed == before.hasher.seed and identical(@seeds, before.seeds)
+}
+
+pub spec fn SturdyMap.has_reservation_of(self, before: SturdyMap<K, V>) -> Bool {
+  @reservation == before.reservation
+}
+
+// The table is at its floor, or else above it with at most 4 buckets for each entry.
+pub spec fn SturdyMap.is_in_proportion(self) -> Bool {
+  @load().buckets == @reservation.floor or @reservation.floor < @load().buckets <= 4 * @size()
+}
+
+// The table still has this many buckets, unless that would be mostly empty and above the floor.
+// Then its size is the smallest power of two that's at least the entries and the floor.
+pub spec fn SturdyMap.shrank_if_mostly_empty(self, buckets_before: Int) -> Bool {
+  (buckets, floor) = (@load().buckets, @reservation.floor)
+  if buckets_before <= 4 * @size() or buckets_before <= floor { return buckets == buckets_before }
+  buckets.is_power_of_two()
+    and buckets >= max(@size(), floor)
+    and (buckets == floor or buckets / 2 < @size())
+}
+
+// The table has kept its size, unless it would have had more than two entries for each bucket, or
+// it shrank on losing one.
 pub spec fn SturdyMap.obeys_growth_rule(self, before: SturdyMap<K, V>) -> Bool {
   buckets = before.load().buckets
-  @load().buckets == buckets or (@load().buckets == 2 * buckets and @size() > 2 * buckets)
+  @load().buckets == buckets
+    or (@load().buckets == 2 * buckets and @size() > 2 * buckets)
+    or (@load().buckets < buckets and @size() < before.size())
 }
 
 // A new seed uses up a spare, and is only tried below the limit. It counts as a failure exactly
@@ -357,14 +416,17 @@ pub spec fn SturdyMap.answers_floods(self, before: SturdyMap<K, V>) -> Bool {
   was = before.reseeding()
   had_to_act = @size() > before.size() and was.spare_seeds > 0 and was.failures < was.max_failures
   acted = @load().buckets > before.load().buckets or @reseeding().spare_seeds < was.spare_seeds
-  (acted or not had_to_act) and every at, decision in @history.decisions {
-    decision.cause != :chance or before.history.decisions.get(at) == decision
-  }
+  (acted or not had_to_act) and @history.has_nothing_new_on(:chance, before.history)
 }
 
 // A new key makes the table grow exactly when it's full, and brings in the oldest spare seed
-// exactly when the seed is the suspect. No other call does either.
+// exactly when the seed is the suspect. A removal shrinks it exactly when it's mostly empty and
+// above its floor. No other call does any of those.
 pub spec fn SturdyMap.applies_the_right_remedy(self, before: SturdyMap<K, V>) -> Bool {
+  if @size() < before.size() {
+    return @shrank_if_mostly_empty(before.load().buckets) and @has_seeds_of(before)
+  }
+
   cause = if @key_added_since(before) is some(key) {
     cause_of(before.measures_with(key), before.reseeding())
   } else {
@@ -379,36 +441,62 @@ pub spec fn SturdyMap.applies_the_right_remedy(self, before: SturdyMap<K, V>) ->
     }
 }
 
-// A call that grew the table, reseeded it or made a tree has said so in the report, with the cause
-// and the counts that it went by. Nothing else changes the report's history.
+// A call that resized the table, reseeded it or made a tree has said so in the report, with the
+// cause and the counts that it went by. Nothing else changes the report's history.
 pub spec fn SturdyMap.reports_its_remedy(self, before: SturdyMap<K, V>) -> Bool {
-  grew = @load().buckets != before.load().buckets
+  resized = @load().buckets != before.load().buckets
   reseeded = @reseeding().spare_seeds < before.reseeding().spare_seeds
   new_trees = @index.tree_count() - before.index.tree_count()
-  if not grew and not reseeded and new_trees <= 0 {
-    return @history.decisions == before.history.decisions
-  }
+  if not resized and not reseeded and new_trees <= 0 { return @history == before.history }
 
-  key = @key_added_since(before) else return false
+  key = @key_added_since(before) else return resized and not reseeded and @reports_resize(before)
   measures = before.measures_with(key)
   cause = cause_of(measures, before.reseeding()) else return false
   crowded = Size.of(measures.crowded) else return false
   load = Load { entries: @size(), buckets: before.load().buckets, crowded }
-  if not grew and not reseeded {
+  if not resized and not reseeded {
     return new_trees == 1 and @history.has_counted_tree(cause, load, before.history)
   }
 
   outcome = @history.decisions.last()?.outcome else return false
-  @history.decisions == before.history.decisions + [Decision { cause, load, outcome }]
-    and match outcome {
-      :grew(after) => grew and after == @load()
-      :reseeded(after, helped, largest) => reseeded
-        and after == @load()
-        and helped == (@reseeding().failures == before.reseeding().failures)
-        and before.has_largest_bucket_with(key, largest.before)
-        and @has_largest_bucket(largest.after)
-      :treeified(_) | :shrank(_) => false
+  @history.has_added(Decision { cause, load, outcome }, before.history) and match outcome {
+    :grew(after) => @load().buckets > before.load().buckets and after == @load()
+    :reseeded(after, helped, largest) => reseeded
+      and after == @load()
+      and helped == (@reseeding().failures == before.reseeding().failures)
+      and before.has_largest_bucket_with(key, largest.before)
+      and @has_largest_bucket(largest.after)
+    :treeified(_) | :shrank(_) => false
+  }
+}
+
+// The line for a resize that no new key set off. `remove` says how crowded it left the table.
+spec fn SturdyMap.reports_resize(self, before: SturdyMap<K, V>) -> Bool {
+  line = @history.decisions.last() else return false
+  @history.has_added(line, before.history)
+    and line.load.entries == @size()
+    and line.load.buckets == before.load().buckets
+    and (@size() < before.size() or line.load.crowded == before.load().crowded)
+    and if @load().buckets > before.load().buckets {
+      line.cause == :reserved and line.outcome == :grew(@load())
+    } else {
+      line.cause == :mostly_empty and line.outcome == :shrank(@load())
     }
+}
+
+// Whichever lines have dropped out, the totals and the lines together count just what the call did.
+pub spec fn SturdyMap.accounts_for_its_remedy(self, before: SturdyMap<K, V>) -> Bool {
+  (was, now) = (before.history, @history)
+  new_buckets = @load().buckets - before.load().buckets
+  reseeds = max(before.reseeding().spare_seeds - @reseeding().spare_seeds, 0)
+  failures = @reseeding().failures - before.reseeding().failures
+  new_trees = max(@index.tree_count() - before.index.tree_count(), 0)
+  now.total(:growth) == was.total(:growth) + Int(new_buckets > 0)
+    and now.total(:shrink) == was.total(:shrink) + Int(new_buckets < 0)
+    and now.total(:failed_reseed) == was.total(:failed_reseed) + failures
+    and now.total(:helpful_reseed) == was.total(:helpful_reseed) + reseeds - failures
+    and now.total(:tree)
+      == was.total(:tree) + (if new_buckets == 0 and reseeds == 0 { new_trees } else { 0 })
 }
 
 // What a diagnosis goes by.
@@ -439,6 +527,12 @@ pub spec fn SturdyMap.measures_with(self, key: K) -> Measures {
     crowded: now.crowded + (if size == 9 { 9 } else { Int(size > 9) }),
     is_flooded: now.is_flooded or size > 64,
   }
+}
+
+// The crowded entries that would be left if the map lost a key that it has, and didn't shrink.
+pub spec fn SturdyMap.crowded_without(self, key: K) -> Int {
+  size = @index.size_for(@hasher.hash(key))
+  @load().crowded - (if size == 9 { 9 } else { Int(size > 9) })
 }
 
 spec fn SturdyMap.bucket_size_with(self, key: K) -> Int { @index.size_for(@hasher.hash(key)) + 1 }
@@ -473,7 +567,8 @@ spec fn SturdyMap.has_largest_bucket_with(self, key: K, size: Int) -> Bool {
 pub spec fn SturdyMap.has_shape_of(self, other: SturdyMap<K, V>) -> Bool {
   @size() == other.size()
     and @reseeding() == other.reseeding()
-    and @history.decisions == other.history.decisions
+    and @has_reservation_of(other)
+    and @history == other.history
     and identical(@index.groups, other.index.groups)
     and identical(@index.spills, other.index.spills)
 }

@@ -158,6 +158,7 @@ pub inline fn KeyIndex.swap_remove(edit self, key: K, hash: Hash) -> Position? {
     (old @keys).get(position) == key
       and is_swap_removal(old @keys, @keys, position)
       and is_swap_removal(old @hashes, @hashes, position)
+      and @crowded == old @crowded - crowding_relieved((old self).size_for(hash))
   } else {
     not @keys.has(key) and identical(self, old self)
   }
@@ -287,6 +288,7 @@ fn KeyIndex.link_spilled(edit self, position: Position, hash: Hash) {
 inline fn KeyIndex.unlink(edit self, home: Home, rank: Size, position: Position) {
   proved require @is_consistent() and @has_at(home, rank, position)
   claim @is_consistent() and @has_lists_of(old self)
+  claim @crowded == old @crowded - crowding_relieved((old self).size_at(home))
   claim @tree_count() <= old @tree_count()
   claim every other: Position {
     @is_linked(other) == (other != position and (old self).is_linked(other))
@@ -304,6 +306,7 @@ inline fn KeyIndex.unlink(edit self, home: Home, rank: Size, position: Position)
 fn KeyIndex.unlink_spilled(edit self, index: u32, rank: Size) {
   proved require @is_consistent() and index < @spills.size and rank < @spills[index].bucket.size()
   claim @is_consistent() and @has_lists_of(old self) and @spills.size == old @spills.size
+  claim @crowded == old @crowded - crowding_relieved((old @spills)[index].bucket.size())
   claim @tree_count() <= old @tree_count()
   claim every other: Position {
     @is_linked(other)
@@ -605,6 +608,11 @@ pub spec fn KeyIndex.has_one_more_at(self, home: Home, before: KeyIndex<K>) -> B
   })
     and @crowded == before.crowded + (if size == 9 { 9 } else { Int(size > 9) })
     and @tree_count() == before.tree_count() + Int(size == 9)
+}
+
+// How many fewer entries are crowded once a bucket of this size has lost one.
+pub spec fn crowding_relieved(size: Int) -> Int {
+  if size == 9 { 9 } else { Int(size > 9) }
 }
 
 spec fn KeyIndex.differs_only_in_spill(self, index: Int, before: KeyIndex<K>) -> Bool {
