@@ -100,6 +100,8 @@ pub fn History.record(edit self, decision: Decision) {
   @decisions.push(decision)
   if decision.is_failed_reseed() { return }
   at = line_past_the_limit(@decisions) else return
+
+  // That line is the oldest that can drop out, and the other lines still count all that it didn't.
   spec all = @decisions
   prove all[..at].count(each => each.can_drop_out()) == 0
   prove all.find_where(each => each.can_drop_out()) == at

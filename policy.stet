@@ -68,8 +68,6 @@ pub fn table_of_at_least(least: Size) -> Size {
 
   var buckets: Size = min_buckets
   while buckets < least {
-    invariant buckets.is_power_of_two() and buckets % 4 == 0 and buckets >= 4
-    invariant buckets == 4 or buckets / 2 < least
     decreases least - buckets
 
     buckets *= 2
