@@ -48,6 +48,12 @@ fn hash_session(session: Session, seed: u64) -> u64 {
 }
 ```
 
+`hash_int` leaves the work to the map's own mixing, which is fast but isn't cryptographic. If you fear that timing may leak the seed, hash whole numbers by SipHash instead, which is slower:
+
+```stet
+fn hash_id(id: Int, seed: u64) -> u64 { hash_bytes(u64.wrap(id).le_bytes(), seed) }
+```
+
 ## How it decides
 
 An entry is *crowded* if its bucket holds more than 8, and such a bucket is always an AVL tree. After each new key, the first row that fits applies.

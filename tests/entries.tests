@@ -29,3 +29,13 @@ test "the hashes of text and bytes depend on both the key and the seed" {
 test "no two Ints have the same hash" (a: Int, b: Int, seed: u64) {
   expect (hash_int(a, seed) == hash_int(b, seed)) == (a == b)
 }
+
+// This is README.md's function.
+fn hash_id(id: Int, seed: u64) -> u64 { hash_bytes(u64.wrap(id).le_bytes(), seed) }
+
+test "whole numbers can be hashed by SipHash" {
+  expect hash_id(-2, 7) == hash_bytes([254, 255, 255, 255, 255, 255, 255, 255], 7)
+  var map = SturdyMap<Int, Int>.new(hash_id, 1)
+  for id in -100..100 { _ = map.put(id, -id) }
+  for id in -100..100 { expect map.get(id) == -id }
+}
