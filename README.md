@@ -1,6 +1,6 @@
 # sturdymap
 
-A hash map for keys that come from strangers. It measures how crowded its buckets are, works out why, and then grows, reseeds or turns buckets into balanced trees. A health report explains each choice.
+A hash map for keys that come from strangers. It measures how crowded its buckets are, works out why, and then grows, reseeds or turns buckets into balanced trees. It gives memory back when the keys have gone. A health report explains each choice.
 
 Add it to a Stet project with `stet add PATH/TO/THIS/FOLDER local/sturdymap`. It needs no permissions.
 
@@ -27,7 +27,8 @@ The demo shows the reports for a good hash, an unlucky seed and a weak hash: `st
 |-|-|
 | `new(hash, seed, max_failed_reseeds = 3)` | Makes an empty map that hashes by `hash(key, seed)`. |
 | `add_seed(seed)` | Adds a spare seed. Fails with `RepeatedSeed` if the map has had it before. |
-| `put(key, value)`, `remove(key)` | Store or remove a value, and return the one that was there. |
+| `reserve(entries)` | Reserves room for that many entries in all. Fails with `InvalidReservation` if that's negative or more than 2^32. |
+| `put(key, value)`, `remove(key)` | Store or remove a value, and return the one that was there. Either can rebuild the table. |
 | `get(key)`, `get_or_insert(key, value)` | Return the value, which you can change in place. |
 | `has(key)`, `size()`, `is_empty()` | Say what's there. |
 | `keys()`, `values()` | Lend the entries as two slices, in an order that doesn't depend on the hashes. |
@@ -54,6 +55,21 @@ fn hash_session(session: Session, seed: u64) -> u64 {
 fn hash_id(id: Int, seed: u64) -> u64 { hash_bytes(u64.wrap(id).le_bytes(), seed) }
 ```
 
+## Shrinking and reserving
+
+A table is *mostly empty* when it has more than 4 buckets for each entry. A removal that leaves it so rebuilds it smaller, so `remove` can pause as `put` can. The new size is the smallest power of two that's at least the number of entries, and the spare room for keys and values is given back too.
+
+If you know that a map will be large, reserve room, and it won't pause to grow until it has more entries than that:
+
+```stet
+var visits = SturdyMap<Text, Int>.new(hash_text, fresh_seed())
+visits.reserve(1_000_000)  // The table grows to 524,288 buckets at once.
+```
+
+A reservation sets the table's *floor*, which is the smallest power of two, 4 or more, that gives at most 2 reserved entries for each bucket. The table never shrinks below its floor, and keeps the reserved room for keys and values. Each reservation replaces the last, so `reserve(0)` lets the table shrink again, at once if it's mostly empty.
+
+The memory is taken when you reserve, and running out of it is a panic, so don't let a stranger choose the number. For 2^32 entries, the buckets alone take 32 GB.
+
 ## How it decides
 
 An entry is *crowded* if its bucket holds more than 8, and such a bucket is always an AVL tree. After each new key, the first row that fits applies.
@@ -67,7 +83,7 @@ An entry is *crowded* if its bucket holds more than 8, and such a bucket is alwa
 | That many reseeds have failed, and at least one | `weak_hash` | Trees |
 | There's no seed that it may try | `undetermined` | Trees |
 
-A reseed has failed if it leaves more than 8 + size / 32 entries crowded, or any bucket with more than 32. The diagnosis follows the table as it is now, so it can go back to `chance` after removals, growth or a reseed. Here's part of a report from the demo:
+A reseed has failed if it leaves more than 8 + size / 32 entries crowded, or any bucket with more than 32. The diagnosis follows the table as it is now, so it can go back to `chance` after removals, a resize or a reseed. Here's part of a report from the demo:
 
 ```text
 Load: 60 entries in 32 buckets, 60 crowded
@@ -78,17 +94,23 @@ Diagnosis: new seeds didn't help, so the hash function is weak
 - At 19 entries in 16 buckets, 19 crowded: the table has room, so the seed is suspect. Reseeded, which didn't help (19 left crowded, largest bucket 10 before and 10 after).
 ```
 
-As data, a reseed is `:reseeded(after, helped, largest_bucket)`, where `largest_bucket` has the sizes `before` and `after`.
+As data, a reseed is `:reseeded(after, helped, largest_bucket)`, where `largest_bucket` has the sizes `before` and `after`. A shrink is `:shrank(after)` with the cause `mostly_empty`, and a growth for a reservation is `:grew(after)` with the cause `reserved`. Neither cause is ever a diagnosis. `health().reserved` is the room that's reserved.
+
+The history keeps every failed reseed, and the latest 64 other lines. Older ones are added to `health().earlier`, which has `growths`, `shrinks`, `helpful_reseeds` and `trees`, and is printed first:
+
+```text
+- Earlier: 20 growths, 19 shrinks, 1 helpful reseed, 3 trees.
+```
 
 No count tells chance from attack for certain, so these rules have limits:
 
 - An attack that keeps every bucket to 64 entries or fewer, and the total within its limit, is put down to chance. Trees still keep its lookups logarithmic.
 - If more than 32 keys collide under every seed, every reseed fails, however well it spreads the rest. With more than 64, a map that has enough seeds goes on to use up its failures and call the hash weak, however large it is.
-- Someone who learns the seed can make a map of any size reseed with just 65 keys, which rebuilds the whole table. That takes a spare seed each time, and adds to the report for good. A reseed that helps isn't a failure, so only the rate at which you add seeds limits how often it can happen.
+- Someone who learns the seed can make a map of any size reseed with just 65 keys, which rebuilds the whole table. That takes a spare seed each time, and the map remembers every seed that it's given. A reseed that helps isn't a failure, so only the rate at which you add seeds limits how often it can happen.
 
 ## Speed
 
-These are rough nanoseconds for each call on a million keys, from bench/main.stet. An insertion that grows or reseeds rebuilds the whole table, and that's included in the average.
+These are rough nanoseconds for each call on a million keys, from bench/main.stet. An insertion that grows or reseeds rebuilds the whole table, as does a removal that shrinks it, and that's included in the average.
 
 | Keys | put | hit | miss | remove |
 |-|-:|-:|-:|-:|
@@ -106,20 +128,26 @@ bench/service.stet is closer to a service. It fills a map with a million keys, m
 | Text, with `hash_text` | 2.2 s | 83 MB |
 | Text, with a weak hash and a flood of 100,000 colliding keys | 3.2 s | 113 MB |
 
+bench/tenants.stet has a million text keys come and go in each of several maps in turn, and keeps the maps. Its peak memory is 82 MB for one map, and 101 MB for ten.
+
 Four buckets share one cache line, so a bucket takes 16 bytes, and an entry takes 5 besides its key and value. The few buckets that don't fit in their line take 64 more, and each entry in a tree takes 32 more.
 
 ## What's proved
 
 - You get back what you last stored under a key until you remove it, and changing one key leaves the others alone.
-- Growing, reseeding and making or undoing a tree never lose, repeat or change an entry.
+- Growing, shrinking, reserving, reseeding and making or undoing a tree never lose, repeat or change an entry.
+- Shrinking and reserving leave the seed, the spare seeds, the failures and the order of the keys alone.
 - A lookup among n entries takes at most 8 comparisons, or 2 log2(n + 1) + 2 if that's more, and never more than the report says. `get` and `has` make exactly as many as `comparisons` says, and so do `put` and `get_or_insert` on a key that's there. The proof counts the calls of the two helpers that compare keys, and it's only tested that no comparison goes round them.
-- The table grows only when it has more than 2 entries for each bucket, however the keys collide.
+- The table grows only when it has more than 2 entries for each bucket, however the keys collide, or when a reservation puts the floor above it.
+- The table is never below its floor, and above it has at most 4 buckets for each entry. A removal or a reservation resizes it exactly when and as far as is said above.
+- A reservation is refused exactly when it's negative or more than 2^32, and then nothing changes.
 - The diagnosis is always the one in the table above. While a bucket holds more than 64 entries, it isn't `chance`, and no new remedy is put down to chance.
-- A new key makes the map grow or reseed exactly when that table says so, and no other call does. A reseed brings in the oldest spare seed.
+- A new key makes the map grow or reseed exactly when that table says so, and no other call does, except that a reservation may grow it. A reseed brings in the oldest spare seed.
 - A reseed counts as a failure exactly when it leaves too many entries crowded or a bucket of more than 32, and the seed never changes again once the count reaches the limit.
-- Each growth, reseed and new tree is in the report, with the right cause and counts, and nothing else changes its history. Trees share lines as NOTES.md says, and those that a growth or a reseed leaves are part of its line.
+- Each growth, shrink, reseed and new tree is added to the report, with the right cause and counts, and nothing else changes its history. Trees share lines as NOTES.md says, and those that a rebuild leaves are part of its line.
+- The history has at most 64 lines besides the failed reseeds. A line drops out only when it's the oldest of 65, and the totals and the lines together count every remedy.
 - The report doesn't depend on the seeds, keys or values, except through which entries the buckets hold.
-- Every call ends, and no keys or hashes can make one panic, until the map is given more than 2^32 entries or one line of its report has counted 2^56 trees.
+- Every call ends, and no keys or hashes can make one panic, until the map is given more than 2^32 entries or one line of its report has counted 2^56 remedies of a kind.
 
 ### Where the proofs stop
 
@@ -127,13 +155,14 @@ Four buckets share one cache line, so a bucket takes 16 bytes, and an entry take
 - They assume that your hash function returns, and that memory and the stack don't run out. The only recursion goes down one tree, which has at most 65 levels.
 - They're about the report as data, and not its wording.
 
-`stet add` still tells you of 71 unproved guards, 2 loops that may not end and 2 calls of `panic`, because it doesn't read proved.stet. That file proves that the guards can't fail and that the loops end, and the two panics are the limits above. The guards stay in your program, and are checked at run time whatever your key type is.
+`stet add` still tells you of 74 unproved guards, 2 loops that may not end and 2 calls of `panic`, because it doesn't read proved.stet. That file proves that the guards can't fail and that the loops end, and the two panics are the limits above. The guards stay in your program, and are checked at run time whatever your key type is.
 
 ### Only tested
 
 - The report's wording, the order of the keys, and that `add_seed` refuses just the repeated seeds.
 - That `remove` makes as many comparisons as `comparisons` says, for a key that isn't there. Removing one that is, or adding a new one, takes at most two searches, unless it makes a tree or rebuilds the table.
 - That keys with different hashes share a bucket only by chance, so that a new seed scatters them. The map mixes each hash with the seed by two rounds of SplitMix64, which isn't cryptographic.
+- That a shrink gives memory back, and that reserved room is set aside and kept.
 - That `hash_text` and `hash_bytes` are SipHash-1-3, and the speed.
 
-The tests also compare the map with the built-in Map under hashes from good to constant, compare its decisions and diagnosis with a plain model on up to thousands of keys, and compare its packed table with a plain one. Scripts measure the real work of lookups, insertions and removals on long keys, run a million colliding keys through it, and flood a million ordinary keys with 60,000 colliding ones.
+The tests also compare the map with the built-in Map under hashes from good to constant, compare its decisions and diagnosis with a plain model on up to thousands of keys, and compare its packed table with a plain one. Scripts measure the real work of lookups, insertions and removals on long keys, measure the memory that's kept after a flood or a reservation, run a million colliding keys through it, and flood a million ordinary keys with 60,000 colliding ones.
