@@ -19,10 +19,8 @@
 13. The history never has more than 64 lines besides its totals and the failed reseeds, and together they account for every remedy.
 
 ## Other rules
-- A table starts with 4 buckets. Its floor is the smallest power of two, 4 or more, at which the reserved entries aren't a full table. A new map has reserved 0, and each reservation replaces the last.
-- A reservation grows a smaller table to the floor at once, and sets aside room for that many keys and values. One of more than 2^32 is refused, and changes nothing.
-- A table is mostly empty when it has more than 4 buckets for each entry. If a removal or a lower reservation leaves it so, above its floor, it shrinks at once to the smallest power of two that's at least the entries and the floor. It then gives back its spare room for keys and values, beyond what's reserved.
-- Neither shrinking nor reserving changes the seed, the spare seeds or the order of the keys.
+- A new map has reserved 0, so its table starts at a floor of 4 buckets.
+- A lower reservation only gives memory back if it makes the table shrink.
 - A tree becomes a flat bucket again as soon as it's down to 8 entries. That isn't a remedy, so the report doesn't list it.
 - Only a new key sets off a remedy for crowding, and at most one. So a seed that's added to a crowded map is used at the next new key, even if the table is resized first.
 - Spare seeds are used oldest first. A seed that fails to help stays in use, since the one before it may have leaked.
@@ -30,4 +28,4 @@
 - Keys are listed in the order they were added, except that a removal moves the last one into the gap.
 - The report has a line for each shrink, and for each reservation that grows the table, with the counts just before the rebuild. While more than 0 is reserved, it says how much.
 - Trees that a growth, a shrink or a reseed leaves are reported as part of it. Between two of those, all the trees that have one cause share a line of the report, which stays where the first of them put it.
-- The history keeps every failed reseed and the latest 64 other lines, oldest first. The rest are added to totals of growths, shrinks, helpful reseeds and trees, which come first once any line has dropped out. Growths include those for a reservation, and a line on trees adds as many as it counted.
+- Failed reseeds keep their places among the history's other lines. In its totals, growths include those for a reservation, and a line on trees adds as many as it counted.
