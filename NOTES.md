@@ -1,14 +1,15 @@
 # Notes
 
 ## Open questions
-- **What should a negative reservation do?** The ticket only refuses one above 2^32. A negative one is refused with the same error, since it's likely to be a slip, and taking it as 0 would give up the room that was reserved.
+- **Should a map that has used up its failures still change its seed when asked?** The ticket doesn't lift rule 5, so `change_seed` is refused, even with a spare seed, and always if the limit is 0. The only way to replace such a map's leaked seed is still to copy it.
+- **Should a change of seed that was asked for count as a failure when it doesn't help?** It does, by rule 8 and since the ticket treats its line as any reseed's. So nightly changes use up the failures of a map whose keys collide under every seed, and now and then chance costs a small map one.
 
 ## Rules that must always hold
 1. I get back what I last stored under a key, until I remove it. Storing or removing one key never changes another.
 2. No remedy loses, repeats or changes an entry.
 3. A lookup takes a logarithmic number of comparisons, even when every key has the same hash.
 4. Collisions alone never make a sparsely filled table grow. That's any table with at most 2 entries for each bucket.
-5. Reseeding stops once it has failed to help the set number of times, counted over the map's whole life.
+5. Reseeding stops once it has failed to help the set number of times, counted over the map's whole life. That includes the reseeds that the caller asks for.
 6. The health report accounts for every remedy, and never gives away a seed or a key.
 7. A bucket of more than 64 entries is never put down to chance.
 8. A reseed that leaves a bucket of more than 32 entries counts as a failure.
@@ -17,6 +18,8 @@
 11. However large it once was, a table has at most 4 buckets for each entry, unless it's at its floor. It's never below its floor.
 12. Shrinking and reserving never lose, repeat or change an entry, and never win back a failed reseed.
 13. The history never has more than 64 lines besides its totals and the failed reseeds, and together they account for every remedy.
+14. Changing the seed never loses, repeats or changes an entry, and leaves the keys in their order.
+15. When `change_seed` succeeds, the map hashes by what was its oldest spare seed. When it fails, nothing changes.
 
 ## Other rules
 - A new map has reserved 0, so its table starts at a floor of 4 buckets.
@@ -24,6 +27,8 @@
 - A tree becomes a flat bucket again as soon as it's down to 8 entries. That isn't a remedy, so the report doesn't list it.
 - Only a new key sets off a remedy for crowding, and at most one. So a seed that's added to a crowded map is used at the next new key, even if the table is resized first.
 - Spare seeds are used oldest first. A seed that fails to help stays in use, since the one before it may have leaked.
+- `change_seed` rebuilds the table even if nothing is crowded, and keeps the number of buckets and the reserved room. The report lists it as any other reseed, with a cause of its own that's never a diagnosis.
+- If a map has no spare seed and has also used up its failures, `change_seed` gives the failures as its reason, since adding a seed wouldn't help.
 - The map mixes its seed into every hash, so a function that ignores its seed is only weak where it gives keys the very same hash.
 - Keys are listed in the order they were added, except that a removal moves the last one into the gap.
 - The report has a line for each shrink, and for each reservation that grows the table, with the counts just before the rebuild. While more than 0 is reserved, it says how much.
