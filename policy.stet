@@ -28,6 +28,8 @@ pub table Cause | remedy: Remedy {
   mostly_empty  | :shrink
   // The caller has reserved more room than the table has.
   reserved      | :grow
+  // The caller has asked for a new seed, however little is crowded.
+  requested     | :reseed
 }
 
 // The cause in words, as the health report gives it.
@@ -40,6 +42,7 @@ pub fn Cause.explanation(self) -> Str {
     :undetermined => "the seed or the hash function is at fault, and no other seed can be tried"
     :mostly_empty => "the table is mostly empty"
     :reserved => "room was reserved"
+    :requested => "a new seed was asked for"
   }
 }
 

@@ -18,6 +18,21 @@ pub RepeatedSeed is Shown {
   fn text(self) -> Text { "the map has been given this seed before" }
 }
 
+// Why the map can't take a new seed. Once reseeding has stopped, adding a seed won't help.
+pub type CannotChangeSeed = no_spare_seed | reseeding_stopped(max_failures: Size)
+
+pub CannotChangeSeed is Shown {
+  fn text(self) -> Text {
+    reason: Text = match self {
+      :no_spare_seed => "the map has no spare"
+      :reseeding_stopped(limit) =>
+        "reseeding has stopped, with {limit} of {limit} allowed failures used"
+    }
+
+    "can't change the seed, since {reason}"
+  }
+}
+
 pub fn Seeds.new(first: u64, max_failures: Size) -> Seeds {
   Seeds { spare: Deque(), seen: Set.of([first]), failures: 0, max_failures }
 }

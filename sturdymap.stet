@@ -36,6 +36,7 @@ pub type Load = policy.Load
 pub type Reseeding = policy.Reseeding
 
 pub type RepeatedSeed = seeds.RepeatedSeed
+pub type CannotChangeSeed = seeds.CannotChangeSeed
 pub type InvalidReservation = reservation.InvalidReservation
 
 // A key and its value are at the same position in `index.keys` and `values`.
@@ -96,6 +97,17 @@ pub fn SturdyMap.add_seed(edit self, seed: u64) fails RepeatedSeed {
   claim @seeds.spares() == old @seeds.spares() + if succeeds { [seed] } else { [] }
 
   @seeds.add(seed)
+}
+
+// Takes the oldest spare seed now, and rebuilds the table at the same size. This is a reseed like
+// any other, so it counts as a failure if it doesn't help, and is refused at the limit on those.
+pub fn SturdyMap.change_seed(edit self) fails CannotChangeSeed {
+  Reseeding { spare_seeds, failures, max_failures } = @reseeding()
+  if failures >= max_failures { fail :reseeding_stopped(max_failures) }
+  if spare_seeds == 0 { fail :no_spare_seed }
+
+  load = @load()
+  @history.record(Decision { cause: :requested, load, outcome: @reseed() })
 }
 
 // Reserves room for this many entries in all, in place of any earlier reservation. The table won't

@@ -1,6 +1,6 @@
 // A bucket of 65 is only within the limit on crowded entries in a map of 784 or more, so these maps
 // go up to thousands of keys.
-import sturdymap { Cause, SturdyMap, hash_int }
+import sturdymap { CannotChangeSeed, Cause, SturdyMap, hash_int }
 import ./plain_map { PlainMap }
 
 // Ordinary keys don't collide. A clump is twelve keys that always do. A passing flood collides
@@ -32,6 +32,7 @@ type Step =
   | reserve(Room)
   | swing(Count)
   | add_seed(is_odd: Bool)
+  | change_seed
 
 // The real map beside the plain ones. Each family has the keys from `removed` up to `added`.
 type Trial {
@@ -66,6 +67,11 @@ fn Trial.take_step(edit self, step: Step) {
       seed = 1000 + 2 * @seeds_given + u64(is_odd)
       @map.add_seed(seed)
       @plain.add_seed(seed)
+    }
+    :change_seed => {
+      var refusal: CannotChangeSeed? = none
+      @map.change_seed() catch reason { refusal = reason }
+      expect refusal == @plain.change_seed()
     }
   }
 
@@ -122,6 +128,9 @@ test "they agree through every cause and outcome, with thousands of keys" {
   var trial = Trial.new(0, max_failures: 2)
   for _ in 0..8 { trial.take_step(:fill(80)) }
   steps: List<Step> = [
+    :change_seed,
+    :add_seed(false),
+    :change_seed,
     :put(:clumps, 36),
     :put(:passing_flood, 70),
     :count(:clumps, 24),
@@ -136,6 +145,7 @@ test "they agree through every cause and outcome, with thousands of keys" {
     :count(:clumps, 24),
     :put(:lasting_flood, 80),
     :put(:clumps, 24),
+    :change_seed,
   ]
   for step in steps { trial.take_step(step) }
 

@@ -42,6 +42,10 @@ pub fn reseeds(map: SturdyMap<Int, Int>) -> List<Bool> {
   })
 }
 
+pub fn history_lines(map: SturdyMap<Int, Int>) -> List<Text> {
+  "{map.health()}".lines().filter(line => line.starts_with("- ")).map(line => "{line}")
+}
+
 pub fn last_line(map: SturdyMap<Int, Int>) -> Text {
   "{map.health().decisions.last() else panic("there has been no remedy")}"
 }

@@ -1,5 +1,5 @@
 import sturdymap { SturdyMap, Totals }
-import ./hashes { filled_map, put_range, remove_range, reseeds }
+import ./hashes { filled_map, history_lines, put_range, remove_range, reseeds }
 
 // Each round grows the table to 8 buckets, and shrinks it to 4.
 fn churn(edit map: SturdyMap<Int, Int>, rounds: Int) {
@@ -7,10 +7,6 @@ fn churn(edit map: SturdyMap<Int, Int>, rounds: Int) {
     put_range(edit map, 1, 9)
     remove_range(edit map, 1, 9)
   }
-}
-
-fn history_lines(map: SturdyMap<Int, Int>) -> List<Text> {
-  "{map.health()}".lines().filter(line => line.starts_with("- ")).map(line => "{line}")
 }
 
 test "the history keeps 64 lines, and adds up the earlier ones" {

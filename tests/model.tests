@@ -11,6 +11,7 @@ type Step =
   | put_run(SmallKey)
   | remove_run(SmallKey)
   | add_seed(u8)
+  | change_seed
   | reserve(u8)
 
 test "it agrees with the built-in Map, whatever the hash" (
@@ -40,6 +41,8 @@ test "it agrees with the built-in Map, whatever the hash" (
         map.add_seed(spare)
         seeds.add(spare)
       }
+      // decisions.tests checks when this is refused. Either way, the entries have to stay.
+      :change_seed => map.change_seed() catch _ {}
       :reserve(entries) => {
         map.reserve(entries)
         reserved = entries

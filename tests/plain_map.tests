@@ -1,7 +1,9 @@
 // What a map decides and reports, worked out from README.md and NOTES.md. It keeps only the size of
 // each bucket, and shares no code with the real map.
 import splitmix
-import sturdymap { Cause, Decision, LargestBucket, Load, Outcome, Reseeding, Totals }
+import sturdymap {
+  CannotChangeSeed, Cause, Decision, LargestBucket, Load, Outcome, Reseeding, Totals,
+}
 
 pub type PlainMap {
   hash: fn(Int, u64) -> u64,
@@ -21,6 +23,15 @@ pub fn PlainMap.new(take hash: fn(Int, u64) -> u64, seed: u64, max_failures: Siz
 }
 
 pub fn PlainMap.add_seed(edit self, seed: u64) { @spares.push(seed) }
+
+// Returns the reason if it's refused.
+pub fn PlainMap.change_seed(edit self) -> CannotChangeSeed? {
+  if @failures == @max_failures { return :reseeding_stopped(@max_failures) }
+  if @spares.is_empty() { return :no_spare_seed }
+  load = @load()
+  @decisions.push(Decision { cause: :requested, load, outcome: @reseed() })
+  none
+}
 
 pub fn PlainMap.reserve(edit self, entries: Size) {
   @reserved = entries
@@ -50,7 +61,7 @@ pub fn PlainMap.put(edit self, key: Int) {
     :full_table => @decisions.push(Decision { cause, load, outcome: @grow() })
     :unlucky_seed => @decisions.push(Decision { cause, load, outcome: @reseed() })
     :chance | :weak_hash | :undetermined => if @sizes[@home(key)] == 9 { @count_tree(cause, load) }
-    :mostly_empty | :reserved => panic("that isn't a diagnosis")
+    :mostly_empty | :reserved | :requested => panic("that isn't a diagnosis")
   }
 }
 
