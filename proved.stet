@@ -117,6 +117,7 @@ pub proof fn report_keeps_secrets(a: SturdyMap<Text, Int>, b: SturdyMap<Text, In
 
 pub type Call =
   | add_seed(u64)
+  | change_seed
   | reserve(Int)
   | put(Text, Int)
   | remove(Text)
@@ -137,6 +138,7 @@ pub fn make_call(edit map: SturdyMap<Text, Int>, call: Call) {
 
   match call {
     :add_seed(seed) => map.add_seed(seed) catch _ {}
+    :change_seed => map.change_seed() catch _ {}
     :reserve(entries) => map.reserve(entries) catch _ {}
     :put(key, value) => _ = map.put(key, value)
     :remove(key) => _ = map.remove(key)

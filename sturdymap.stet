@@ -60,8 +60,8 @@ pub type SturdyMap<K: Key + Ordered + Owned, V: Owned> {
       and @accounts_for_its_remedy(old self)
       and if (old self).is_in_proportion() { @is_in_proportion() }
   }
-  // `reserve` has its own claims on the table's size and the seeds.
-  claim every pub method except [get, get_or_insert, reserve] {
+  // `reserve` and `change_seed` have their own claims on the table's size and the seeds.
+  claim every pub method except [get, get_or_insert, reserve, change_seed] {
     @has_reservation_of(old self)
       and @obeys_growth_rule(old self)
       and @applies_the_right_remedy(old self)
@@ -102,6 +102,14 @@ pub fn SturdyMap.add_seed(edit self, seed: u64) fails RepeatedSeed {
 // Takes the oldest spare seed now, and rebuilds the table at the same size. This is a reseed like
 // any other, so it counts as a failure if it doesn't help, and is refused at the limit on those.
 pub fn SturdyMap.change_seed(edit self) fails CannotChangeSeed {
+  spec was = old @reseeding()
+
+  claim fails == (was.spare_seeds == 0 or was.failures == was.max_failures)
+  claim if fails { identical(self, old self) }
+  claim @has_entries_of(old self) and @has_reservation_of(old self)
+  claim @load().buckets == old @load().buckets
+  claim if succeeds { old @seeds.spares() == [@hasher.seed] + @seeds.spares() }
+
   Reseeding { spare_seeds, failures, max_failures } = @reseeding()
   if failures >= max_failures { fail :reseeding_stopped(max_failures) }
   if spare_seeds == 0 { fail :no_spare_seed }
@@ -433,7 +441,7 @@ pub spec fn SturdyMap.answers_floods(self, before: SturdyMap<K, V>) -> Bool {
 
 // A new key makes the table grow exactly when it's full, and brings in the oldest spare seed
 // exactly when the seed is the suspect. A removal shrinks it exactly when it's mostly empty and
-// above its floor. No other call does any of those.
+// above its floor. Besides `reserve` and `change_seed`, no other call does any of those.
 pub spec fn SturdyMap.applies_the_right_remedy(self, before: SturdyMap<K, V>) -> Bool {
   if @size() < before.size() {
     return @shrank_if_mostly_empty(before.load().buckets) and @has_seeds_of(before)
@@ -461,7 +469,13 @@ pub spec fn SturdyMap.reports_its_remedy(self, before: SturdyMap<K, V>) -> Bool 
   new_trees = @index.tree_count() - before.index.tree_count()
   if not resized and not reseeded and new_trees <= 0 { return @history == before.history }
 
-  key = @key_added_since(before) else return resized and not reseeded and @reports_resize(before)
+  key = @key_added_since(before)
+    else return if resized {
+      not reseeded and @reports_resize(before)
+    } else {
+      reseeded and @reports_change_of_seed(before)
+    }
+
   measures = before.measures_with(key)
   cause = cause_of(measures, before.reseeding()) else return false
   crowded = Size.of(measures.crowded) else return false
@@ -494,6 +508,19 @@ spec fn SturdyMap.reports_resize(self, before: SturdyMap<K, V>) -> Bool {
     } else {
       line.cause == :mostly_empty and line.outcome == :shrank(@load())
     }
+}
+
+// The line for a reseed that no new key set off.
+spec fn SturdyMap.reports_change_of_seed(self, before: SturdyMap<K, V>) -> Bool {
+  line = @history.decisions.last() else return false
+  :reseeded(after, helped, largest) = line.outcome else return false
+  @history.has_added(line, before.history)
+    and line.cause == :requested
+    and line.load == before.load()
+    and after == @load()
+    and helped == (@reseeding().failures == before.reseeding().failures)
+    and before.has_largest_bucket(largest.before)
+    and @has_largest_bucket(largest.after)
 }
 
 // Whichever lines have dropped out, the totals and the lines together count just what the call did.
