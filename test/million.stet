@@ -68,10 +68,28 @@ fn check_shrinking() {
   }
 }
 
+// The flood collides under seeds 1 and 2, so the first change fails to help and the second helps.
+fn check_changing_seed() {
+  var map = SturdyMap<Int, Int>.new(flood_hash(_, _, 3), 1)
+  keys = List.filled_by(key_count, n => n - 60_000)
+  for key in keys { _ = map.put(key, -key) }
+  for seed in 2..=3 {
+    map.add_seed(u64(seed))
+    map.change_seed()
+    insist(map.load().buckets == key_count / 2, "a new seed keeps the number of buckets")
+    insist(map.keys() == keys, "a new seed keeps the keys in their order")
+    insist(keys.all(key => map.get(key) == -key), "a new seed keeps the values")
+    insist(map.reseeding().failures == 1, "only the seed that left the flood counts as a failure")
+  }
+
+  insist(map.load().crowded < 60_000, "the flood is scattered")
+}
+
 fn main() {
   check_rules(hash_int, 0)
   check_rules(constant_hash, 3)
   check_flood(first_good_seed: 2, expected_reseeds: 1, expected_cause: none)
   check_flood(first_good_seed: 6, expected_reseeds: 3, expected_cause: :weak_hash)
   check_shrinking()
+  check_changing_seed()
 }
