@@ -27,8 +27,6 @@
 - A tree becomes a flat bucket again as soon as it's down to 8 entries. That isn't a remedy, so the report doesn't list it.
 - Only a new key sets off a remedy for crowding, and at most one. So a seed that's added to a crowded map is used at the next new key, even if the table is resized first.
 - Spare seeds are used oldest first. A seed that fails to help stays in use, since the one before it may have leaked.
-- `change_seed` rebuilds the table even if nothing is crowded, and keeps the number of buckets and the reserved room. The report lists it as any other reseed, with a cause of its own that's never a diagnosis.
-- If a map has no spare seed and has also used up its failures, `change_seed` gives the failures as its reason, since adding a seed wouldn't help.
 - The map mixes its seed into every hash, so a function that ignores its seed is only weak where it gives keys the very same hash.
 - Keys are listed in the order they were added, except that a removal moves the last one into the gap.
 - The report has a line for each shrink, and for each reservation that grows the table, with the counts just before the rebuild. While more than 0 is reserved, it says how much.

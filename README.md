@@ -27,6 +27,7 @@ The demo shows the reports for a good hash, an unlucky seed and a weak hash: `st
 |-|-|
 | `new(hash, seed, max_failed_reseeds = 3)` | Makes an empty map that hashes by `hash(key, seed)`. |
 | `add_seed(seed)` | Adds a spare seed. Fails with `RepeatedSeed` if the map has had it before. |
+| `change_seed()` | Takes the oldest spare seed now, and rebuilds the table. Fails with `CannotChangeSeed` if there's no spare, or reseeding has stopped. |
 | `reserve(entries)` | Reserves room for that many entries in all. Fails with `InvalidReservation` if that's negative or more than 2^32. |
 | `put(key, value)`, `remove(key)` | Store or remove a value, and return the one that was there. Either can rebuild the table. |
 | `get(key)`, `get_or_insert(key, value)` | Return the value, which you can change in place. |
@@ -54,6 +55,28 @@ fn hash_session(session: Session, seed: u64) -> u64 {
 ```stet
 fn hash_id(id: Int, seed: u64) -> u64 { hash_bytes(u64.wrap(id).le_bytes(), seed) }
 ```
+
+## Changing the seed
+
+A map only reseeds by itself when it's crowded enough, so someone who has learned the seed can go on using it quietly. To replace it every night, or at once if it may have leaked, call something like this:
+
+```stet
+fn change_seed_nightly(edit visits: SturdyMap<Text, Int>) {
+  visits.add_seed(fresh_seed())  // This makes up for the spare that the change uses.
+  visits.change_seed() catch problem { Log.line("visits: {problem}") }
+}
+```
+
+The call rebuilds the whole table, even if nothing is crowded, which takes roughly 35 ms for a million text keys. The entries, their order, the number of buckets and the reserved room stay as they were. It takes the *oldest* spare seed, so if the spares may have leaked too, add one fresh seed, change the seed until none is spare, and then add new spares.
+
+A call that fails changes nothing, and its error says why:
+
+| `CannotChangeSeed` | When | What to do |
+|-|-|-|
+| `reseeding_stopped(max_failures)` | `max_failed_reseeds` reseeds have failed to help, which is always so if that's 0 | Copy the entries into a new map |
+| `no_spare_seed` | Otherwise, if no seed is spare | Add a seed, and call again |
+
+A change that doesn't help still succeeds, but counts toward that limit as any reseed does. That happens every time if more than 32 keys collide under every seed. With a good hash it's rare: at worst about one change in 800, in a map of 31 entries. A map that will change its seed for years may want a higher `max_failed_reseeds`.
 
 ## Shrinking and reserving
 
@@ -94,7 +117,7 @@ Diagnosis: new seeds didn't help, so the hash function is weak
 - At 19 entries in 16 buckets, 19 crowded: the table has room, so the seed is suspect. Reseeded, which didn't help (19 left crowded, largest bucket 10 before and 10 after).
 ```
 
-As data, a reseed is `:reseeded(after, helped, largest_bucket)`, where `largest_bucket` has the sizes `before` and `after`. A shrink is `:shrank(after)` with the cause `mostly_empty`, and a growth for a reservation is `:grew(after)` with the cause `reserved`. Neither cause is ever a diagnosis. `health().reserved` is the room that's reserved.
+As data, a reseed is `:reseeded(after, helped, largest_bucket)`, where `largest_bucket` has the sizes `before` and `after`. A shrink is `:shrank(after)` with the cause `mostly_empty`, and a growth for a reservation is `:grew(after)` with the cause `reserved`. A reseed by `change_seed` has the cause `requested`. None of those three causes is ever a diagnosis. `health().reserved` is the room that's reserved.
 
 The history keeps every failed reseed, and the latest 64 other lines. Older ones are added to `health().earlier`, which has `growths`, `shrinks`, `helpful_reseeds` and `trees`, and is printed first:
 
@@ -137,12 +160,13 @@ Four buckets share one cache line, so a bucket takes 16 bytes, and an entry take
 - You get back what you last stored under a key until you remove it, and changing one key leaves the others alone.
 - Growing, shrinking, reserving, reseeding and making or undoing a tree never lose, repeat or change an entry.
 - Shrinking and reserving leave the seed, the spare seeds, the failures and the order of the keys alone.
+- Changing the seed keeps the entries, their order, the number of buckets and the reservation, and the map then hashes by what was its oldest spare seed. It's refused exactly when no seed is spare or the failures have reached their limit, and then nothing changes.
 - A lookup among n entries takes at most 8 comparisons, or 2 log2(n + 1) + 2 if that's more, and never more than the report says. `get` and `has` make exactly as many as `comparisons` says, and so do `put` and `get_or_insert` on a key that's there. The proof counts the calls of the two helpers that compare keys, and it's only tested that no comparison goes round them.
 - The table grows only when it has more than 2 entries for each bucket, however the keys collide, or when a reservation puts the floor above it.
 - The table is never below its floor, and above it has at most 4 buckets for each entry. A removal or a reservation resizes it exactly when and as far as is said above.
 - A reservation is refused exactly when it's negative or more than 2^32, and then nothing changes.
 - The diagnosis is always the one in the table above. While a bucket holds more than 64 entries, it isn't `chance`, and no new remedy is put down to chance.
-- A new key makes the map grow or reseed exactly when that table says so, and no other call does, except that a reservation may grow it. A reseed brings in the oldest spare seed.
+- A new key makes the map grow or reseed exactly when that table says so, and no other call does, except that a reservation may grow it and `change_seed` reseeds it. A reseed brings in the oldest spare seed.
 - A reseed counts as a failure exactly when it leaves too many entries crowded or a bucket of more than 32, and the seed never changes again once the count reaches the limit.
 - Each growth, shrink, reseed and new tree is added to the report, with the right cause and counts, and nothing else changes its history. Trees share lines as NOTES.md says, and those that a rebuild leaves are part of its line.
 - The history has at most 64 lines besides the failed reseeds. A line drops out only when it's the oldest of 65, and the totals and the lines together count every remedy.
@@ -159,10 +183,10 @@ Four buckets share one cache line, so a bucket takes 16 bytes, and an entry take
 
 ### Only tested
 
-- The report's wording, the order of the keys, and that `add_seed` refuses just the repeated seeds.
+- The report's wording, the order of the keys, that `add_seed` refuses just the repeated seeds, and which reason `change_seed` gives for a refusal.
 - That `remove` makes as many comparisons as `comparisons` says, for a key that isn't there. Removing one that is, or adding a new one, takes at most two searches, unless it makes a tree or rebuilds the table.
 - That keys with different hashes share a bucket only by chance, so that a new seed scatters them. The map mixes each hash with the seed by two rounds of SplitMix64, which isn't cryptographic.
 - That a shrink gives memory back, and that reserved room is set aside and kept.
 - That `hash_text` and `hash_bytes` are SipHash-1-3, and the speed.
 
-The tests also compare the map with the built-in Map under hashes from good to constant, compare its decisions and diagnosis with a plain model on up to thousands of keys, and compare its packed table with a plain one. Scripts measure the real work of lookups, insertions and removals on long keys, measure the memory that's kept after a flood or a reservation, run a million colliding keys through it, and flood a million ordinary keys with 60,000 colliding ones.
+The tests also compare the map with the built-in Map under hashes from good to constant, compare its decisions and diagnosis with a plain model on up to thousands of keys, and compare its packed table with a plain one. Scripts measure the real work of lookups, insertions and removals on long keys, measure the memory that's kept after a flood or a reservation, run a million colliding keys through it, flood a million ordinary keys with 60,000 colliding ones, and change the seed of such a map.
