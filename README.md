@@ -157,26 +157,46 @@ Four buckets share one cache line, so a bucket takes 16 bytes, and an entry take
 
 ## What's proved
 
+**Entries**
+
 - You get back what you last stored under a key until you remove it, and changing one key leaves the others alone.
 - Growing, shrinking, reserving, reseeding and making or undoing a tree never lose, repeat or change an entry.
-- Shrinking and reserving leave the seed, the spare seeds, the failures and the order of the keys alone.
-- Changing the seed keeps the entries, their order, the number of buckets and the reservation, and the map then hashes by what was its oldest spare seed. It's refused exactly when no seed is spare or the failures have reached their limit, and then nothing changes.
-- A lookup among n entries takes at most 8 comparisons, or 2 log2(n + 1) + 2 if that's more, and never more than the report says. `get` and `has` make exactly as many as `comparisons` says, and so do `put` and `get_or_insert` on a key that's there. The proof counts the calls of the two helpers that compare keys, and it's only tested that no comparison goes round them.
+
+**Lookups**
+
+- A lookup among n entries takes at most 8 comparisons, or 2 log2(n + 1) + 2 if that's more, and never more than the report says.
+- `get` and `has` make exactly as many as `comparisons` says, and so do `put` and `get_or_insert` on a key that's there.
+
+**The table's size**
+
 - The table grows only when it has more than 2 entries for each bucket, however the keys collide, or when a reservation puts the floor above it.
-- The table is never below its floor, and above it has at most 4 buckets for each entry. A removal or a reservation resizes it exactly when and as far as is said above.
+- The table is never below its floor, and above it has at most 4 buckets for each entry. A removal or a reservation resizes it exactly as "Shrinking and reserving" says.
+- Shrinking and reserving leave the seed, the spare seeds, the failures and the order of the keys alone.
 - A reservation is refused exactly when it's negative or more than 2^32, and then nothing changes.
-- The diagnosis is always the one in the table above. While a bucket holds more than 64 entries, it isn't `chance`, and no new remedy is put down to chance.
-- A new key makes the map grow or reseed exactly when that table says so, and no other call does, except that a reservation may grow it and `change_seed` reseeds it. A reseed brings in the oldest spare seed.
-- A reseed counts as a failure exactly when it leaves too many entries crowded or a bucket of more than 32, and the seed never changes again once the count reaches the limit.
-- Each growth, shrink, reseed and new tree is added to the report, with the right cause and counts, and nothing else changes its history. Trees share lines as NOTES.md says, and those that a rebuild leaves are part of its line.
-- The history has at most 64 lines besides the failed reseeds. A line drops out only when it's the oldest of 65, and the totals and the lines together count every remedy.
-- The report doesn't depend on the seeds, keys or values, except through which entries the buckets hold.
-- Every call ends, and no keys or hashes can make one panic, until the map is given more than 2^32 entries or one line of its report has counted 2^56 remedies of a kind.
+
+**Seeds**
+
+- Every reseed makes the oldest spare the map's seed, and hashes each key again. That the hashes then depend on that seed is only tested.
+- `change_seed` keeps the entries, their order, the number of buckets and the reservation. It's refused exactly when no seed is spare or the failures have reached their limit, and then nothing changes.
+- A reseed counts as a failure exactly when it leaves more than 8 + size / 32 entries crowded, or a bucket of more than 32. Once the failures reach their limit, the seed never changes again.
+
+**Decisions and the report**
+
+- The diagnosis is always the one that "How it decides" gives. While a bucket holds more than 64 entries, neither the diagnosis nor any new remedy is put down to chance.
+- A new key makes the map grow or reseed exactly when "How it decides" says so. Otherwise only `reserve` grows it, and only `change_seed` reseeds it.
+- Each growth, shrink, reseed and new tree is added to the history with the right cause and counts, and nothing else changes the history. Trees that a rebuild leaves are part of its line. Between two rebuilds, new trees with the same cause share one line.
+- The history keeps every failed reseed and the latest 64 other lines. Those and the totals together count every remedy.
+- The report gives away no seed, key or value. It holds only counts and causes, which do show how much the keys collided.
+
+**Panics and hangs**
+
+- Every call ends, and no keys or hashes can make one panic, except in two ways. One is adding a key to a map that has 2^32. The other is a count in the report passing 2^56. That this second panic comes no sooner isn't proved.
 
 ### Where the proofs stop
 
 - They're checked for a map from Text to Int, with a hash that may give any key any value under any seed (proved.stet).
 - They assume that your hash function returns, and that memory and the stack don't run out. The only recursion goes down one tree, which has at most 65 levels.
+- They count the comparisons that go through the package's two helpers for comparing keys. It's only tested that there are no others.
 - They're about the report as data, and not its wording.
 
 `stet add` still tells you of 74 unproved guards, 2 loops that may not end and 2 calls of `panic`, because it doesn't read proved.stet. That file proves that the guards can't fail and that the loops end, and the two panics are the limits above. The guards stay in your program, and are checked at run time whatever your key type is.
@@ -185,7 +205,8 @@ Four buckets share one cache line, so a bucket takes 16 bytes, and an entry take
 
 - The report's wording, the order of the keys, that `add_seed` refuses just the repeated seeds, and which reason `change_seed` gives for a refusal.
 - That `remove` makes as many comparisons as `comparisons` says, for a key that isn't there. Removing one that is, or adding a new one, takes at most two searches, unless it makes a tree or rebuilds the table.
-- That keys with different hashes share a bucket only by chance, so that a new seed scatters them. The map mixes each hash with the seed by two rounds of SplitMix64, which isn't cryptographic.
+- That the map passes its seed to your hash function, and mixes it into the result.
+- That keys with different hashes share a bucket only by chance, so that a new seed scatters them. The mixing is two rounds of SplitMix64, which isn't cryptographic.
 - That a shrink gives memory back, and that reserved room is set aside and kept.
 - That `hash_text` and `hash_bytes` are SipHash-1-3, and the speed.
 
