@@ -26,3 +26,32 @@ All of it was from a separate project that added the package.
 - Reservations that are out of range, and one of 300 million followed by a change of seed and a shrink.
 
 I didn't try a map of 2^32 entries, which needs more memory than I had.
+
+## 2027-01-08, a second review, at ef95481
+
+The code hasn't changed since the review above, so its bug is still open.
+
+### Bugs
+
+**1. A copy of a map loses its reserved room for keys and values, but still reports it.** This is minor, since no entry or lookup is affected.
+
+- **Input.** Make a `SturdyMap<Int, [u8; 1000]>` with `hash_int`, and reserve 20,000. Copy it by `copy map`, and put the keys 0 to 19,999 in the copy. `List.filled(2, map)` makes such a copy too, without the word.
+- **Right answer.** Filling it takes next to no more memory, as for the original. README says that "the memory is taken when you reserve", and that the map "won't pause to grow until it has more entries than that". It makes no exception for a copy, whose report has the same reservation.
+- **What it did.** By `stet eval --cost`, filling the original took 1 KB more heap, and filling the copy took 33 MB more. With a million reserved, the copy's 524,289th put paused for 127 to 144 ms in three runs of three, while none of the original's took 2 ms. A map returned from `tasks.isolated` paused so in one run of three. The pause varies with the types: with text keys and Int values it was up to 4 ms, against 0.3 ms.
+
+### For the owner to decide
+
+Each of these is in a new project that has added the package. The first two use README's first example as its main.
+
+- **A user can't check the proofs.** `stet add` tells them that "`stet prove deps` proves them all". That command ran for almost six minutes and failed, saying of a claim on `SturdyMap.remove` that no proof was found and "it may be false". It failed the same way in a second project. In a clone of the package itself, `stet prove` proves all 314 claims.
+- **A program that says `must terminate` can't be released with this package.** The release rejects the loops at storage/group.stet:187 and storage/tree.stet:51, with "Its author needs to fix it". README mentions the two loops, and says that they're proved to end, but not that they can stop a release. `must not panic` is refused too, as README's two panics imply. `must only panic explicitly` passes.
+- **A caller's first release takes longer with each type of map.** On four cores it took 2 minutes for one type, nearly 6 for four, and 14 for fifteen, most of it proving the package's claims again. All of them passed. README doesn't mention this.
+
+### What I tried, and found nothing wrong in
+
+- **Other targets.** 480,000 random calls under four hashes agreed with the built-in Map, and gave the same comparisons and reports in a native build, one with `--min --no-avx512`, JavaScript and Wasm. So did SipHash, and 150,000 Ints near the extremes and 2^53. A build for aarch64 compiles, but I couldn't run it.
+- **Other types.** Under a constant hash, keys of `()`, Bool, u8, i8, u64, i128, arrays, lists, Box, Frozen, Duration and Moment agreed with the built-in Map. I released callers with README's `Session`, and with Uuid, Decimal, tuple and refined Text keys, whose values held Maps, Sets, Deques and floats.
+- **Maps inside other things.** A recursive type with a map at each level, and a copy of it. A map behind a lock, with four cores counting and changing its seed at once.
+- **A caller's own claims** about `put`, `remove`, `change_seed` and `reserve` are proved from the package's. A caller can't interpolate a map, encode it as JSON, read its seed or edit a key through `keys()`.
+- **Rule 10 in NOTES.md.** In a C copy of the mixing, I tried 5,311 chosen differences between two hashes under 8 million seeds each, for tables of 4 to 4,096 buckets. None shared a bucket more often than chance. The same search breaks one round of the mixing at once.
+- **README's "one change in 800".** For an ideal hash I calculate one in 755 at 31 entries, and fewer at the seven other sizes that I tried, from 16 to 128.
