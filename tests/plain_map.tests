@@ -159,7 +159,10 @@ fn PlainMap.recount(edit self, buckets: Size) {
 
 fn PlainMap.largest(self) -> Size { @sizes.max() else panic("a table has buckets") }
 
-fn PlainMap.home(self, key: Int) -> Size {
-  salt = splitmix.mix(@seed ^ 0xc2b6_5f1d_8e47_a939)
-  Int(splitmix.mix(splitmix.mix(@hash(key, @seed) ^ salt) ^ salt) % u64(@sizes.size))
+fn PlainMap.home(self, key: Int) -> Size { bucket_of(@hash(key, @seed), @seed, @sizes.size) }
+
+// The bucket that a map with this seed gives a key with this hash.
+pub fn bucket_of(hash: u64, seed: u64, buckets: Size) -> Size {
+  salt = splitmix.mix(seed ^ 0xc2b6_5f1d_8e47_a939)
+  Int(splitmix.mix(splitmix.mix(hash ^ salt) ^ salt) % u64(buckets))
 }

@@ -1,0 +1,40 @@
+// Someone who knows the spare seeds chooses the keys.
+import sturdymap { Reseeding, SturdyMap, hash_int }
+import ./hashes { filled_map, last_line }
+import ./plain_map { bucket_of }
+
+// These are README.md's steps, up to the new spares.
+fn replace_leaked_seeds(edit map: SturdyMap<Int, Int>, fresh: u64) {
+  map.add_seed(fresh)
+  while map.reseeding().spare_seeds > 0 { map.change_seed() }
+}
+
+// Puts the next keys above `after` that land in the first bucket under a seed. Returns the last.
+fn put_aimed_keys(edit map: SturdyMap<Int, Int>, seed: u64, count: Int, after: Int) -> Int {
+  buckets = map.load().buckets
+  var key = after
+  for _ in 0..count {
+    key += 1
+    while bucket_of(hash_int(key, seed), seed, buckets) != 0 { key += 1 }
+    expect map.put(key, -key) is none
+  }
+
+  key
+}
+
+test "the steps for leaked spares end on the fresh seed, though keys were aimed at the spares" {
+  var map = filled_map(:good, [1, 2, 3, 4, 5], 0)
+  for key in 1..=10_000 { _ = map.put(-key, key) }
+  expect put_aimed_keys(edit map, seed: 2, count: 33, after: 0) == 258_427
+  expect put_aimed_keys(edit map, seed: 3, count: 33, after: 258_427) == 598_812
+  expect put_aimed_keys(edit map, seed: 4, count: 33, after: 598_812) == 795_959
+
+  replace_leaked_seeds(edit map, fresh: 987_654_321)
+  expect map.reseeding() == Reseeding { spare_seeds: 0, failures: 0, max_failures: 3 }
+  expect last_line(map) == """
+    At 10,099 entries in 8,192 buckets, 0 crowded: a new seed was asked for. Reseeded, which helped (0 left crowded, largest bucket 7 before and 7 after).
+    """
+
+  _ = put_aimed_keys(edit map, seed: 4, count: 40, after: 795_959)
+  expect map.load().crowded == 0
+}
