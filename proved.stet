@@ -8,7 +8,7 @@ must terminate
 import ./history
 import ./storage/compare { comparisons_made }
 import ./storage/key_index
-import ./sturdymap { RepeatedSeed, SturdyMap }
+import ./sturdymap { CannotChangeSeed, RepeatedSeed, SturdyMap }
 
 // A proof covers the hash functions that some code stores. This one gives each key any hash under
 // each seed, so the proofs cover whatever an attacker might arrange.
@@ -46,6 +46,19 @@ pub fn add_seed_then_put(edit map: SturdyMap<Text, Int>, seed: u64, key: Text) f
 
   map.add_seed(seed)
   _ = map.put(key, 0)
+}
+
+// README.md's steps for leaked spare seeds. Whatever keys the map holds, they end on the fresh
+// seed, unless reseeding had already stopped.
+pub fn replace_leaked_seeds(edit map: SturdyMap<Text, Int>, fresh: u64)
+    fails RepeatedSeed | CannotChangeSeed {
+  spec was = old map.reseeding()
+
+  claim succeeds == (not (old map).was_given(fresh) and was.failures < was.max_failures)
+  claim if succeeds { map.seed() == fresh and map.reseeding().spare_seeds == 0 }
+
+  map.add_seed(fresh)
+  while map.reseeding().spare_seeds > 0 { map.change_seed() }
 }
 
 // `get` and `get_or_insert` lend a place, so they can't have claims of their own.

@@ -58,3 +58,5 @@ pub fn Seeds.count_failure(edit self) { @failures += 1 }
 
 // The spare seeds, oldest first.
 pub spec fn Seeds.spares(self) -> [u64] { @spare.items() }
+
+pub spec fn Seeds.has_seen(self, seed: u64) -> Bool { @seen.has(seed) }

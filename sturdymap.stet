@@ -92,6 +92,7 @@ pub fn SturdyMap.new(
 
 // Gives the map a spare seed. Each reseed uses one up, and a map that has none can only use trees.
 pub fn SturdyMap.add_seed(edit self, seed: u64) fails RepeatedSeed {
+  claim fails == (old self).was_given(seed)
   claim @has_entries_of(old self)
   claim @reseeding().spare_seeds == old @reseeding().spare_seeds + Int(succeeds)
   claim @seeds.spares() == old @seeds.spares() + if succeeds { [seed] } else { [] }
@@ -380,6 +381,11 @@ pub spec fn SturdyMap.value_of(self, key: K) -> V? { @values().get(try @keys().f
 pub spec fn SturdyMap.has_entries_of(self, before: SturdyMap<K, V>) -> Bool {
   @keys() == before.keys() and identical(@values(), before.values())
 }
+
+// The seed that the map hashes by.
+pub spec fn SturdyMap.seed(self) -> u64 { @hasher.seed }
+
+pub spec fn SturdyMap.was_given(self, seed: u64) -> Bool { @seeds.has_seen(seed) }
 
 // The seed, the spare seeds and the failures are as they were.
 pub spec fn SturdyMap.has_seeds_of(self, before: SturdyMap<K, V>) -> Bool {
