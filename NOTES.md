@@ -20,6 +20,7 @@
 13. The history never has more than 64 lines besides its totals and the failed reseeds, and together they account for every remedy.
 14. Changing the seed never loses, repeats or changes an entry, and leaves the keys in their order.
 15. When `change_seed` succeeds, the map hashes by what was its oldest spare seed. When it fails, nothing changes.
+16. A discarded seed never becomes the map's seed, and discarding changes nothing but the spares.
 
 ## Other rules
 - A new map has reserved 0, so its table starts at a floor of 4 buckets.
@@ -27,6 +28,7 @@
 - A tree becomes a flat bucket again as soon as it's down to 8 entries. That isn't a remedy, so the report doesn't list it.
 - Only a new key sets off a remedy for crowding, and at most one. So a seed that's added to a crowded map is used at the next new key, even if the table is resized first.
 - Spare seeds are used oldest first. A seed that fails to help stays in use, since the one before it may have leaked.
+- The diagnosis goes by the spares that there are now, so discarding them turns `unlucky_seed` into `undetermined`. Discarding isn't a remedy, so the report doesn't list it.
 - The map mixes its seed into every hash, so a function that ignores its seed is only weak where it gives keys the very same hash.
 - Keys are listed in the order they were added, except that a removal moves the last one into the gap.
 - The report has a line for each shrink, and for each reservation that grows the table, with the counts just before the rebuild. While more than 0 is reserved, it says how much.

@@ -27,6 +27,7 @@ The demo shows the reports for a good hash, an unlucky seed and a weak hash: `st
 |-|-|
 | `new(hash, seed, max_failed_reseeds = 3)` | Makes an empty map that hashes by `hash(key, seed)`. |
 | `add_seed(seed)` | Adds a spare seed. Fails with `RepeatedSeed` if the map has had it before. |
+| `discard_spare_seeds()` | Discards all the spare seeds without trying any. It never fails. |
 | `change_seed()` | Takes the oldest spare seed now, and rebuilds the table. Fails with `CannotChangeSeed` if there's no spare, or reseeding has stopped. |
 | `reserve(entries)` | Reserves room for that many entries in all. Fails with `InvalidReservation` if that's negative or more than 2^32. |
 | `put(key, value)`, `remove(key)` | Store or remove a value, and return the one that was there. Either can rebuild the table. |
@@ -67,9 +68,22 @@ fn change_seed_nightly(edit visits: SturdyMap<Text, Int>) {
 }
 ```
 
-The call rebuilds the whole table, even if nothing is crowded, which takes roughly 35 ms for a million text keys. The entries, their order, the number of buckets and the reserved room stay as they were. It takes the *oldest* spare seed, so if the spares may have leaked too, add one fresh seed, change the seed until none is spare, and then add new spares.
+The call rebuilds the whole table, even if nothing is crowded, which takes roughly 35 ms for a million text keys. The entries, their order, the number of buckets and the reserved room stay as they were.
 
-A call that fails changes nothing, and its error says why:
+It takes the *oldest* spare seed. So if the spares may have leaked too, discard them, add a fresh seed, change the seed once, and add new spares:
+
+```stet
+fn replace_leaked_seeds(edit visits: SturdyMap<Text, Int>) {
+  visits.discard_spare_seeds()
+  visits.add_seed(fresh_seed())
+  visits.change_seed()
+  for _ in 0..4 { visits.add_seed(fresh_seed()) }
+}
+```
+
+Discarding changes nothing but the spares, and `add_seed` still refuses a discarded seed as a repeat.
+
+A `change_seed` that fails changes nothing, and its error says why:
 
 | `CannotChangeSeed` | When | What to do |
 |-|-|-|

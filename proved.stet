@@ -57,8 +57,9 @@ pub fn replace_leaked_seeds(edit map: SturdyMap<Text, Int>, fresh: u64)
   claim succeeds == (not (old map).was_given(fresh) and was.failures < was.max_failures)
   claim if succeeds { map.seed() == fresh and map.reseeding().spare_seeds == 0 }
 
+  map.discard_spare_seeds()
   map.add_seed(fresh)
-  while map.reseeding().spare_seeds > 0 { map.change_seed() }
+  map.change_seed()
 }
 
 // `get` and `get_or_insert` lend a place, so they can't have claims of their own.
@@ -130,6 +131,7 @@ pub proof fn report_keeps_secrets(a: SturdyMap<Text, Int>, b: SturdyMap<Text, In
 
 pub type Call =
   | add_seed(u64)
+  | discard_spare_seeds
   | change_seed
   | reserve(Int)
   | put(Text, Int)
@@ -151,6 +153,7 @@ pub fn make_call(edit map: SturdyMap<Text, Int>, call: Call) {
 
   match call {
     :add_seed(seed) => map.add_seed(seed) catch _ {}
+    :discard_spare_seeds => map.discard_spare_seeds()
     :change_seed => map.change_seed() catch _ {}
     :reserve(entries) => map.reserve(entries) catch _ {}
     :put(key, value) => _ = map.put(key, value)

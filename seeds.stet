@@ -54,6 +54,9 @@ pub fn Seeds.take_spare(edit self) -> u64 {
   @spare.pop_front() else never
 }
 
+// They stay in `seen`, so they can't be added again.
+pub fn Seeds.discard_spares(edit self) { @spare.clear() }
+
 pub fn Seeds.count_failure(edit self) { @failures += 1 }
 
 // The spare seeds, oldest first.

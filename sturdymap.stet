@@ -52,8 +52,9 @@ pub type SturdyMap<K: Key + Ordered + Owned, V: Owned> {
   claim @index.is_valid() and @values.size == @index.keys.size
   claim every position, key in @index.keys { @index.hashes.get(position) == @hasher.hash(key) }
   claim @seeds.reseeding().failures <= @seeds.reseeding().max_failures
-  // proved.stet claims the same of `get` and `get_or_insert`, here and below.
-  claim every pub method except [get, get_or_insert] {
+  // proved.stet claims the same of `get` and `get_or_insert`, here and below. These take a lost
+  // spare for a reseed, so `discard_spare_seeds` claims instead that nothing else changes.
+  claim every pub method except [get, get_or_insert, discard_spare_seeds] {
     @obeys_reseed_limit(old self)
       and @answers_floods(old self)
       and @reports_its_remedy(old self)
@@ -61,7 +62,7 @@ pub type SturdyMap<K: Key + Ordered + Owned, V: Owned> {
       and if (old self).is_in_proportion() { @is_in_proportion() }
   }
   // `reserve` and `change_seed` have their own claims on the table's size and the seeds.
-  claim every pub method except [get, get_or_insert, reserve, change_seed] {
+  claim every pub method except [get, get_or_insert, discard_spare_seeds, reserve, change_seed] {
     @has_reservation_of(old self)
       and @obeys_growth_rule(old self)
       and @applies_the_right_remedy(old self)
@@ -98,6 +99,16 @@ pub fn SturdyMap.add_seed(edit self, seed: u64) fails RepeatedSeed {
   claim @seeds.spares() == old @seeds.spares() + if succeeds { [seed] } else { [] }
 
   @seeds.add(seed)
+}
+
+// Discards every spare seed without trying it, for when they may have leaked. `add_seed` still
+// refuses them as repeats.
+pub fn SturdyMap.discard_spare_seeds(edit self) {
+  claim identical(self, SturdyMap { ..old self, seeds: @seeds })
+  claim @reseeding() == Reseeding { ..old @reseeding(), spare_seeds: 0 }
+  claim every seed: u64 { @was_given(seed) == (old self).was_given(seed) }
+
+  @seeds.discard_spares()
 }
 
 // Takes the oldest spare seed now, and rebuilds the table at the same size. This is a reseed like

@@ -32,6 +32,7 @@ type Step =
   | reserve(Room)
   | swing(Count)
   | add_seed(is_odd: Bool)
+  | discard_spare_seeds
   | change_seed
 
 // The real map beside the plain ones. Each family has the keys from `removed` up to `added`.
@@ -67,6 +68,10 @@ fn Trial.take_step(edit self, step: Step) {
       seed = 1000 + 2 * @seeds_given + u64(is_odd)
       @map.add_seed(seed)
       @plain.add_seed(seed)
+    }
+    :discard_spare_seeds => {
+      @map.discard_spare_seeds()
+      @plain.discard_spare_seeds()
     }
     :change_seed => {
       var refusal: CannotChangeSeed? = none

@@ -1,12 +1,13 @@
 // Someone who knows the spare seeds chooses the keys.
-import sturdymap { Reseeding, SturdyMap, hash_int }
-import ./hashes { filled_map, last_line }
+import sturdymap { Health, RepeatedSeed, Reseeding, SturdyMap, hash_int }
+import ./hashes { filled_map, last_line, put_range }
 import ./plain_map { bucket_of }
 
 // These are README.md's steps, up to the new spares.
 fn replace_leaked_seeds(edit map: SturdyMap<Int, Int>, fresh: u64) {
+  map.discard_spare_seeds()
   map.add_seed(fresh)
-  while map.reseeding().spare_seeds > 0 { map.change_seed() }
+  map.change_seed()
 }
 
 // Puts the next keys above `after` that land in the first bucket under a seed. Returns the last.
@@ -37,4 +38,44 @@ test "the steps for leaked spares end on the fresh seed, though keys were aimed 
 
   _ = put_aimed_keys(edit map, seed: 4, count: 40, after: 795_959)
   expect map.load().crowded == 0
+}
+
+test "discarding changes only the spares, which are still refused as repeats" {
+  var map = filled_map(:good, [1, 2, 3], 0)
+  put_range(edit map, 1, 100)
+  before = map.health()
+  keys = List.filled_by(100, n => n + 1)
+  for _ in 0..2 {
+    map.discard_spare_seeds()
+    expect map.health()
+      == Health { ..before, reseeding: Reseeding { spare_seeds: 0, failures: 0, max_failures: 3 } }
+    expect map.keys() == keys and keys.all(key => map.get(key) == -key)
+  }
+
+  expect map.change_seed() fails :no_spare_seed
+  expect map.add_seed(each(2, 3)) fails RepeatedSeed {}
+  map.add_seed(4)
+  expect map.reseeding().spare_seeds == 1
+}
+
+test "spares can be discarded once reseeding has stopped, which wins back no failure" {
+  limit = each(0, 3)
+  var map = filled_map(:constant, [1, 2, 3, 4, 5], 40, limit)
+  map.reserve(1000)
+  before = map.health()
+  map.discard_spare_seeds()
+  expect map.health() == Health {
+    ..before,
+    reseeding: Reseeding { spare_seeds: 0, failures: limit, max_failures: limit },
+  }
+}
+
+test "a crowded map doesn't reseed itself with a seed that was discarded" {
+  var map = filled_map(:fickle, [2], 40)
+  map.add_seed(3)
+  expect map.health().diagnosis == :unlucky_seed
+  map.discard_spare_seeds()
+  expect map.health().diagnosis == :undetermined
+  put_range(edit map, 40, 40)
+  expect map.load().crowded == 41
 }

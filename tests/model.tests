@@ -11,6 +11,7 @@ type Step =
   | put_run(SmallKey)
   | remove_run(SmallKey)
   | add_seed(u8)
+  | discard_spare_seeds
   | change_seed
   | reserve(u8)
 
@@ -41,6 +42,7 @@ test "it agrees with the built-in Map, whatever the hash" (
         map.add_seed(spare)
         seeds.add(spare)
       }
+      :discard_spare_seeds => map.discard_spare_seeds()
       // decisions.tests checks when this is refused. Either way, the entries have to stay.
       :change_seed => map.change_seed() catch _ {}
       :reserve(entries) => {

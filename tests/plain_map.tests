@@ -24,6 +24,8 @@ pub fn PlainMap.new(take hash: fn(Int, u64) -> u64, seed: u64, max_failures: Siz
 
 pub fn PlainMap.add_seed(edit self, seed: u64) { @spares.push(seed) }
 
+pub fn PlainMap.discard_spare_seeds(edit self) { @spares = [] }
+
 // Returns the reason if it's refused.
 pub fn PlainMap.change_seed(edit self) -> CannotChangeSeed? {
   if @failures == @max_failures { return :reseeding_stopped(@max_failures) }
