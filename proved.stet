@@ -77,7 +77,7 @@ pub fn write_through_get(edit map: SturdyMap<Text, Int>, key: Text, value: Int) 
   claim map.obeys_growth_rule(old map) and map.obeys_reseed_limit(old map)
   claim map.answers_floods(old map) and map.applies_the_right_remedy(old map)
   claim map.reports_its_remedy(old map) and map.accounts_for_its_remedy(old map)
-  claim map.has_reservation_of(old map)
+  claim map.has_reservation_of(old map) and map.revives_no_seed(old map)
   claim if (old map).is_in_proportion() { map.is_in_proportion() }
   claim every other: Text {
     other == key or map.value_of(other) == (old map).value_of(other)
@@ -100,7 +100,7 @@ pub fn write_through_get_or_insert(
   claim map.obeys_growth_rule(old map) and map.obeys_reseed_limit(old map)
   claim map.answers_floods(old map) and map.applies_the_right_remedy(old map)
   claim map.reports_its_remedy(old map) and map.accounts_for_its_remedy(old map)
-  claim map.has_reservation_of(old map)
+  claim map.has_reservation_of(old map) and map.revives_no_seed(old map)
   claim if (old map).is_in_proportion() { map.is_in_proportion() }
   claim every other: Text {
     other == key or map.value_of(other) == (old map).value_of(other)

@@ -10,6 +10,9 @@ pub type Seeds {
   failures: Size,
   max_failures: Size,
 }
+  claim every seed in @spare.items() {
+    @seen.has(seed) and @spare.items().count(each => each == seed) == 1
+  }
 
 // The map has been given this seed before. It's left out here, since failures end up in logs.
 pub data RepeatedSeed {}
@@ -63,3 +66,6 @@ pub fn Seeds.count_failure(edit self) { @failures += 1 }
 pub spec fn Seeds.spares(self) -> [u64] { @spare.items() }
 
 pub spec fn Seeds.has_seen(self, seed: u64) -> Bool { @seen.has(seed) }
+
+// The seed has been used or discarded.
+pub spec fn Seeds.has_spent(self, seed: u64) -> Bool { @has_seen(seed) and not @spares().has(seed) }

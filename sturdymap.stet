@@ -52,8 +52,11 @@ pub type SturdyMap<K: Key + Ordered + Owned, V: Owned> {
   claim @index.is_valid() and @values.size == @index.keys.size
   claim every position, key in @index.keys { @index.hashes.get(position) == @hasher.hash(key) }
   claim @seeds.reseeding().failures <= @seeds.reseeding().max_failures
-  // proved.stet claims the same of `get` and `get_or_insert`, here and below. These take a lost
-  // spare for a reseed, so `discard_spare_seeds` claims instead that nothing else changes.
+  claim @seeds.has_spent(@hasher.seed)
+  // proved.stet claims the same of `get` and `get_or_insert`, here and below.
+  claim every pub method except [get, get_or_insert] { @revives_no_seed(old self) }
+  // These take a lost spare for a reseed, so `discard_spare_seeds` claims instead that nothing else
+  // changes.
   claim every pub method except [get, get_or_insert, discard_spare_seeds] {
     @obeys_reseed_limit(old self)
       and @answers_floods(old self)
@@ -107,6 +110,7 @@ pub fn SturdyMap.discard_spare_seeds(edit self) {
   claim identical(self, SturdyMap { ..old self, seeds: @seeds })
   claim @reseeding() == Reseeding { ..old @reseeding(), spare_seeds: 0 }
   claim every seed: u64 { @was_given(seed) == (old self).was_given(seed) }
+  claim every seed in old @seeds.spares() { @has_retired(seed) }
 
   @seeds.discard_spares()
 }
@@ -296,7 +300,7 @@ fn SturdyMap.add(edit self, take key: K, hash: Hash, take value: V) {
   claim @keys() == old @keys() + [old key] and identical(@values(), old @values() + [old value])
   claim @obeys_growth_rule(old self) and @obeys_reseed_limit(old self) and @answers_floods(old self)
   claim @applies_the_right_remedy(old self) and @reports_its_remedy(old self)
-  claim @accounts_for_its_remedy(old self)
+  claim @accounts_for_its_remedy(old self) and @revives_no_seed(old self)
 
   spec before = self
   spec measured = @measures_with(key)
@@ -397,6 +401,16 @@ pub spec fn SturdyMap.has_entries_of(self, before: SturdyMap<K, V>) -> Bool {
 pub spec fn SturdyMap.seed(self) -> u64 { @hasher.seed }
 
 pub spec fn SturdyMap.was_given(self, seed: u64) -> Bool { @seeds.has_seen(seed) }
+
+// The seed isn't in use or spare, and `add_seed` would refuse it.
+pub spec fn SturdyMap.has_retired(self, seed: u64) -> Bool {
+  @seeds.has_spent(seed) and seed != @seed()
+}
+
+// A seed that has been discarded or replaced never comes back.
+pub spec fn SturdyMap.revives_no_seed(self, before: SturdyMap<K, V>) -> Bool {
+  every seed: u64 { not before.has_retired(seed) or @has_retired(seed) }
+}
 
 // The seed, the spare seeds and the failures are as they were.
 pub spec fn SturdyMap.has_seeds_of(self, before: SturdyMap<K, V>) -> Bool {
