@@ -125,6 +125,27 @@ test "the map's own failed reseeds stop a change of seed too, even once it's emp
   expect map.change_seed() fails :reseeding_stopped(3)
 }
 
+test "a change that leaves only what may be chance has helped" {
+  var map = filled_map(:good, [1, 275], 0)
+  put_range(edit map, 1, 31)
+  map.change_seed()
+  expect map.reseeding().failures == 0
+  expect last_line(map) == """
+    At 31 entries in 16 buckets, 0 crowded: a new seed was asked for. Reseeded, which helped (9 left crowded, largest bucket 3 before and 9 after).
+    """
+}
+
+test "ten years of nightly changes cost a healthy small map no failure" {
+  var map = filled_map(:good, [1], 0)
+  put_range(edit map, 1, 31)
+  for seed in 2..=3651 {
+    map.add_seed(u64(seed))
+    map.change_seed()
+  }
+
+  expect map.reseeding().failures == 0
+}
+
 test "a refusal says why, and gives away no seed" {
   expect "{CannotChangeSeed.no_spare_seed}" == "can't change the seed, since the map has no spare"
   expect "{CannotChangeSeed.reseeding_stopped(3)}"
