@@ -126,6 +126,11 @@ pub fn SturdyMap.change_seed(edit self) fails CannotChangeSeed {
   claim @load().buckets == old @load().buckets
   claim if succeeds { old @seeds.spares() == [@hasher.seed] + @seeds.spares() }
 
+  // Crowding that the report puts down to chance costs no failure, unless one bucket is large.
+  claim if @load().crowded <= 16 + @size() / 16 and not @has_bucket_above(32) {
+    @reseeding().failures == was.failures
+  }
+
   Reseeding { spare_seeds, failures, max_failures } = @reseeding()
   if failures >= max_failures { fail :reseeding_stopped(max_failures) }
   if spare_seeds == 0 { fail :no_spare_seed }
