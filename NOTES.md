@@ -1,8 +1,7 @@
 # Notes
 
 ## Open questions
-- **Should a map that has used up its failures still change its seed when asked?** The ticket doesn't lift rule 5, so `change_seed` is refused, even with a spare seed, and always if the limit is 0. The only way to replace such a map's leaked seed is still to copy it.
-- **Should a change of seed that was asked for count as a failure when it doesn't help?** It does, by rule 8 and since the ticket treats its line as any reseed's. So nightly changes use up the failures of a map whose keys collide under every seed, and now and then chance costs a small map one.
+None.
 
 ## Rules that must always hold
 1. I get back what I last stored under a key, until I remove it. Storing or removing one key never changes another.
@@ -21,6 +20,7 @@
 14. Changing the seed never loses, repeats or changes an entry, and leaves the keys in their order.
 15. When `change_seed` succeeds, the map hashes by what was its oldest spare seed. When it fails, nothing changes.
 16. A discarded seed never becomes the map's seed, and discarding changes nothing but the spares.
+17. A change of seed that I ask for never counts as a failure if it leaves at most 16 + size / 16 entries crowded and no bucket above 32.
 
 ## Other rules
 - A new map has reserved 0, so its table starts at a floor of 4 buckets.

@@ -90,7 +90,7 @@ A `change_seed` that fails changes nothing, and its error says why:
 | `reseeding_stopped(max_failures)` | `max_failed_reseeds` reseeds have failed to help, which is always so if that's 0 | Copy the entries into a new map |
 | `no_spare_seed` | Otherwise, if no seed is spare | Add a seed, and call again |
 
-A change that doesn't help still succeeds, but counts toward that limit as any reseed does. That happens every time if more than 32 keys collide under every seed. With a good hash it's rare: at worst about one change in 800, in a map of 31 entries. A map that will change its seed for years may want a higher `max_failed_reseeds`.
+A change hasn't helped if it leaves more than 16 + size / 16 entries crowded, or a bucket of more than 32. It still succeeds, but counts toward that limit. That happens every time if more than 32 keys collide under every seed. With a good hash it's very rare: at worst about one change in 5 million, in a map of 63 entries.
 
 ## Shrinking and reserving
 
@@ -120,7 +120,7 @@ An entry is *crowded* if its bucket holds more than 8, and such a bucket is alwa
 | That many reseeds have failed, and at least one | `weak_hash` | Trees |
 | There's no seed that it may try | `undetermined` | Trees |
 
-A reseed has failed if it leaves more than 8 + size / 32 entries crowded, or any bucket with more than 32. The diagnosis follows the table as it is now, so it can go back to `chance` after removals, a resize or a reseed. Here's part of a report from the demo:
+A reseed that the map starts has failed if it leaves more than 8 + size / 32 entries crowded, or any bucket with more than 32. One that you ask for may leave 16 + size / 16 crowded, but no larger bucket. The diagnosis follows the table as it is now, so it can go back to `chance` after removals, a resize or a reseed. Here's part of a report from the demo:
 
 ```text
 Load: 60 entries in 32 buckets, 60 crowded
@@ -192,7 +192,7 @@ Four buckets share one cache line, so a bucket takes 16 bytes, and an entry take
 
 - Every reseed makes the oldest spare the map's seed, and hashes each key again. That the hashes then depend on that seed is only tested.
 - `change_seed` keeps the entries, their order, the number of buckets and the reservation. It's refused exactly when no seed is spare or the failures have reached their limit, and then nothing changes.
-- A reseed counts as a failure exactly when it leaves more than 8 + size / 32 entries crowded, or a bucket of more than 32. Once the failures reach their limit, the seed never changes again.
+- A reseed counts as a failure exactly when it leaves a bucket of more than 32, or too many entries crowded: more than 8 + size / 32 if the map started it, and more than 16 + size / 16 if you asked for it. Once the failures reach their limit, the seed never changes again.
 
 **Decisions and the report**
 

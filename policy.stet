@@ -87,9 +87,11 @@ pub fn table_of_at_least(least: Size) -> Size {
 fn Load.tolerance(self) -> Size { 16 + @entries / 16 }
 
 // Whether a reseed that left this load has helped. It has to get within half of each limit on
-// chance, so that one that only just gets under a limit still counts as a failure.
-pub fn Load.is_well_spread(self, largest_bucket: Size) -> Bool {
-  @crowded <= @tolerance() / 2 and largest_bucket <= flood_threshold / 2
+// chance, so that one that only just gets under a limit still counts as a failure. One that was
+// asked for gets the whole tolerance, since it may come so often that chance would exceed half.
+pub fn Load.is_well_spread(self, largest_bucket: Size, cause: Cause) -> Bool {
+  max_crowded = if cause == :requested { @tolerance() } else { @tolerance() / 2 }
+  @crowded <= max_crowded and largest_bucket <= flood_threshold / 2
 }
 
 // Returns none if there's nothing to remedy.

@@ -115,8 +115,9 @@ pub fn SturdyMap.discard_spare_seeds(edit self) {
   @seeds.discard_spares()
 }
 
-// Takes the oldest spare seed now, and rebuilds the table at the same size. This is a reseed like
-// any other, so it counts as a failure if it doesn't help, and is refused at the limit on those.
+// Takes the oldest spare seed now, and rebuilds the table at the same size. It counts as a failure
+// if it leaves more than 16 + size / 16 entries crowded or a bucket of more than 32, and is refused
+// at the limit on failures.
 pub fn SturdyMap.change_seed(edit self) fails CannotChangeSeed {
   spec was = old @reseeding()
 
@@ -136,7 +137,7 @@ pub fn SturdyMap.change_seed(edit self) fails CannotChangeSeed {
   if spare_seeds == 0 { fail :no_spare_seed }
 
   load = @load()
-  @history.record(Decision { cause: :requested, load, outcome: @reseed() })
+  @history.record(Decision { cause: :requested, load, outcome: @reseed(:requested) })
 }
 
 // Reserves room for this many entries in all, in place of any earlier reservation. The table won't
@@ -326,7 +327,7 @@ fn SturdyMap.add(edit self, take key: K, hash: Hash, take value: V) {
   load = @load()
   match cause.remedy {
     :grow => @history.record(Decision { cause, load, outcome: @grow_to(2 * load.buckets) })
-    :reseed => @history.record(Decision { cause, load, outcome: @reseed() })
+    :reseed => @history.record(Decision { cause, load, outcome: @reseed(cause) })
     // A bucket makes itself a tree as it overflows, so that no diagnosis can leave a lookup slow.
     :treeify => if @index.bucket_size(hash) == flat_capacity + 1 {
       @history.record_tree(cause, load)
@@ -360,7 +361,7 @@ fn SturdyMap.shrink(edit self) {
 }
 
 // A seed that doesn't help is still kept, since the old one may be known to an attacker.
-fn SturdyMap.reseed(edit self) -> Outcome {
+fn SturdyMap.reseed(edit self, cause: Cause) -> Outcome {
   proved require @reseeding().spare_seeds > 0 and @reseeding().failures < @reseeding().max_failures
   claim @has_entries_of(old self)
   claim result is :reseeded(_, _, largest)
@@ -371,7 +372,7 @@ fn SturdyMap.reseed(edit self) -> Outcome {
   @hasher.reseed(@seeds.take_spare())
   @index.rehash(key => @hasher.hash(key))
   after = @index.largest_bucket()
-  helped = @load().is_well_spread(after)
+  helped = @load().is_well_spread(after, cause)
   if not helped { @seeds.count_failure() }
   :reseeded(@load(), helped, LargestBucket { before, after })
 }
@@ -451,7 +452,8 @@ pub spec fn SturdyMap.obeys_growth_rule(self, before: SturdyMap<K, V>) -> Bool {
 }
 
 // A new seed uses up a spare, and is only tried below the limit. It counts as a failure exactly
-// when it leaves the table crowded or one bucket large, and no failure is forgotten.
+// when it leaves the table crowded or one bucket large, and no failure is forgotten. The limit on
+// crowding is lower if a new key set it off.
 pub spec fn SturdyMap.obeys_reseed_limit(self, before: SturdyMap<K, V>) -> Bool {
   (was, now) = (before.reseeding(), @reseeding())
   if now.max_failures != was.max_failures { return false }
@@ -459,10 +461,10 @@ pub spec fn SturdyMap.obeys_reseed_limit(self, before: SturdyMap<K, V>) -> Bool 
     return @hasher.seed == before.hasher.seed and now.failures == was.failures
   }
 
+  max_crowded = if @size() > before.size() { 8 + @size() / 32 } else { 16 + @size() / 16 }
   was.failures < was.max_failures
     and now.spare_seeds == was.spare_seeds - 1
-    and now.failures
-      == was.failures + Int(@load().crowded > 8 + @size() / 32 or @has_bucket_above(32))
+    and now.failures == was.failures + Int(@load().crowded > max_crowded or @has_bucket_above(32))
 }
 
 // A call that leaves a bucket above 64 records nothing as chance. If it added a key while a seed

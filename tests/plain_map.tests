@@ -31,7 +31,8 @@ pub fn PlainMap.change_seed(edit self) -> CannotChangeSeed? {
   if @failures == @max_failures { return :reseeding_stopped(@max_failures) }
   if @spares.is_empty() { return :no_spare_seed }
   load = @load()
-  @decisions.push(Decision { cause: :requested, load, outcome: @reseed() })
+  outcome = @reseed(max_crowded: 16 + load.entries / 16)
+  @decisions.push(Decision { cause: :requested, load, outcome })
   none
 }
 
@@ -61,7 +62,10 @@ pub fn PlainMap.put(edit self, key: Int) {
   load = @load()
   match cause {
     :full_table => @decisions.push(Decision { cause, load, outcome: @grow() })
-    :unlucky_seed => @decisions.push(Decision { cause, load, outcome: @reseed() })
+    :unlucky_seed => {
+      outcome = @reseed(max_crowded: 8 + load.entries / 32)
+      @decisions.push(Decision { cause, load, outcome })
+    }
     :chance | :weak_hash | :undetermined => if @sizes[@home(key)] == 9 { @count_tree(cause, load) }
     :mostly_empty | :reserved | :requested => panic("that isn't a diagnosis")
   }
@@ -133,11 +137,11 @@ fn first_power_of_two(will_do: fn(Int) -> Bool) -> Size {
   panic("no table is large enough")
 }
 
-fn PlainMap.reseed(edit self) -> Outcome {
+fn PlainMap.reseed(edit self, max_crowded: Int) -> Outcome {
   before = @largest()
   @seed = @spares.remove(0)
   @recount(@sizes.size)
-  failed = @load().crowded > 8 + @keys.size / 32 or @largest() > 32
+  failed = @load().crowded > max_crowded or @largest() > 32
   if failed { @failures += 1 }
   :reseeded(@load(), not failed, LargestBucket { before, after: @largest() })
 }
