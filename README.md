@@ -213,7 +213,9 @@ Four buckets share one cache line, so a bucket takes 16 bytes, and an entry take
 - They count the comparisons that go through the package's two helpers for comparing keys. It's only tested that there are no others.
 - They're about the report as data, and not its wording.
 
-`stet add` still tells you of 74 unproved guards, 2 loops that may not end and 2 calls of `panic`, because it doesn't read proved.stet. That file proves that the guards can't fail and that the loops end, and the two panics are the limits above. The guards stay in your program, and are checked at run time whatever your key type is.
+`stet add` still tells you of 74 unproved guards and 2 calls of `panic`, because it doesn't read proved.stet. That file proves that the guards can't fail, and the two panics are the limits above. The guards stay in your program, and are checked at run time whatever your key type is.
+
+You can release a program that says `must terminate`. One that says `must not panic` is refused, because of those two panics.
 
 ### Only tested
 

@@ -184,16 +184,15 @@ pub fn Group.spill(edit self, lane: Lane, index: u32) -> Flat {
   claim result.has_no_repeats()
 
   var flat = Flat.empty()
-  while @roster.size_of(lane) > 0 {
+  for taken in 0..@roster.size_of(lane) {
     invariant @is_well_formed() and not @is_spilled(lane) and @differs_only_in(lane, old self)
-    invariant @has_resized(lane, -Int(flat.size), old self)
+    invariant flat.size == taken and @has_resized(lane, -taken, old self)
     invariant every p: Position, t: u8 {
       (old self).has(lane, p, t) == (flat.has(p, t) or @has(lane, p, t))
     }
 
     invariant flat.has_no_repeats()
       and every rank in 0..flat.size { @lacks(lane, flat.positions[rank]) }
-    decreases @roster.size_of(lane)
 
     slot = @roster.first_slot(lane)
     proof entries_are_in_slots(self)

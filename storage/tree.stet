@@ -57,7 +57,6 @@ pub fn Tree.search<K: Ordered>(self, keys: [K], key: K) -> Search {
     invariant every at in end..@size() { not (keys[@positions()[at]] < key) }
     invariant candidate == @positions().get(end)
     invariant comparisons_made() == comparisons
-    decreases rest.height()
 
     if is_large {
       node.left.prefetch(keys)
