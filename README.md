@@ -107,6 +107,8 @@ A reservation sets the table's *floor*, which is the smallest power of two, 4 or
 
 The memory is taken when you reserve, and running out of it is a panic, so don't let a stranger choose the number. For 2^32 entries, the buckets alone take 32 GB.
 
+A copy of a map keeps the reservation and the table's floor, and its report gives the same number. But it only has its room for keys and values once you call `reserve` on it, even for that same number. Until then, a `put` may pause to take more memory. Stet also copies a map without the word `copy`, whenever you store one that you go on using, as `List.filled(2, map)` does.
+
 ## How it decides
 
 An entry is *crowded* if its bucket holds more than 8, and such a bucket is always an AVL tree. After each new key, the first row that fits applies.
@@ -223,7 +225,7 @@ You can release a program that says `must terminate`. One that says `must not pa
 - That `remove` makes as many comparisons as `comparisons` says, for a key that isn't there. Removing one that is, or adding a new one, takes at most two searches, unless it makes a tree or rebuilds the table.
 - That the map passes its seed to your hash function, and mixes it into the result.
 - That keys with different hashes share a bucket only by chance, so that a new seed scatters them. The mixing is two rounds of SplitMix64, which isn't cryptographic.
-- That a shrink gives memory back, and that reserved room is set aside and kept.
+- That a shrink gives memory back, and that reserved room is set aside and kept, also in a copy that has reserved again.
 - That `hash_text` and `hash_bytes` are SipHash-1-3, and the speed.
 
 The tests also compare the map with the built-in Map under hashes from good to constant, compare its decisions and diagnosis with a plain model on up to thousands of keys, and compare its packed table with a plain one. Scripts measure the real work of lookups, insertions and removals on long keys, measure the memory that's kept after a flood or a reservation, run a million colliding keys through it, flood a million ordinary keys with 60,000 colliding ones, and change the seed of such a map.

@@ -141,7 +141,8 @@ pub fn SturdyMap.change_seed(edit self) fails CannotChangeSeed {
 }
 
 // Reserves room for this many entries in all, in place of any earlier reservation. The table won't
-// grow until it has more, and never shrinks below the size that they need.
+// grow until it has more, and never shrinks below the size that they need. A copy of the map
+// keeps the reservation, but has to call this again to get its room for keys and values.
 pub fn SturdyMap.reserve(edit self, entries: Int) fails InvalidReservation {
   spec buckets = old @load().buckets
 

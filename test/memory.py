@@ -28,3 +28,9 @@ assert 600_000 < kept < 650_000, f"a map that reserved 600 KB keeps {kept} bytes
 # Filling a reservation takes no more memory, apart from the few buckets that spill.
 empty, full = peaks("reserve_then_fill(20_000, 0)", "reserve_then_fill(20_000, 20_000)")
 assert full - empty < 20_000, f"filling a reservation took {full - empty} more bytes"
+
+# So does filling a copy that has reserved again, whether or not it was copied empty.
+for held in [0, 5000]:
+    before, full = peaks(*(f"reserve_in_copy_then_fill({held}, {n})" for n in [held, 20_000]))
+    assert before > 40_000_000, "the map and its copy don't each have room for 20 MB of values"
+    assert full - before < 20_000, f"filling a copy took {full - before} more bytes"

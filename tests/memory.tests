@@ -43,3 +43,18 @@ fn reserve_then_fill(reserved: Int, added: Int) -> Int {
 }
 
 expect reserve_then_fill(100, added: 50) == 50
+
+// Copies a map that has reserved 20,000 entries and holds `held`. Then it reserves them again in
+// the copy, and fills that up to `filled`. Returns the entries of both.
+fn reserve_in_copy_then_fill(held: Int, filled: Int) -> Int {
+  var original = SturdyMap<Int, Page>.new(hash_int, 1)
+  original.reserve(20_000)
+  for key in 0..held { _ = original.put(key, [0; 1000]) }
+
+  var copied = copy original
+  copied.reserve(20_000)
+  for key in held..filled { _ = copied.put(key, [0; 1000]) }
+  original.size() + copied.size()
+}
+
+expect reserve_in_copy_then_fill(held: 10, filled: 50) == 60

@@ -46,6 +46,20 @@ test "a reservation only resizes a table that's too small or mostly empty" {
   expect map.load().buckets == 256
 }
 
+// test/memory.py checks that the copy then has its room for keys and values.
+test "a copy keeps the reservation and the floor, and reserving again doesn't change its report" {
+  var original = filled_map(:good, [1], 0)
+  original.reserve(20_000)
+  var copied = copy original
+  expect copied.load().buckets == 16_384 and copied.health().reserved == 20_000
+
+  put_range(edit copied, 1, 10)
+  remove_range(edit copied, 1, 10)
+  expect copied.health() == original.health()
+  copied.reserve(20_000)
+  expect copied.health() == original.health()
+}
+
 test "a reservation that no map could hold is refused, and changes nothing" {
   entries = each((1 << 32) + 1, Int.max_value(), -1, Int.min_value())
   var map = filled_map(:good, [1], 0)
