@@ -158,6 +158,7 @@ pub fn SturdyMap.reserve(edit self, entries: Int) fails InvalidReservation {
       }
   }
 
+  spec before = self
   wanted = Reservation.new(entries)
   load = @load()
   if load.buckets < wanted.floor {
@@ -168,6 +169,15 @@ pub fn SturdyMap.reserve(edit self, entries: Int) fails InvalidReservation {
   if @should_shrink() { @shrink() }
   @index.set_aside_room(wanted.entries)
   room.set_aside(edit @values, wanted.entries)
+
+  // The claims on every method are proved one at a time, as in `remove`.
+  prove @has_seeds_of(before) and @size() == before.size()
+  prove @revives_no_seed(before)
+  prove @obeys_reseed_limit(before)
+  prove @answers_floods(before)
+  prove @reports_its_remedy(before)
+  prove @accounts_for_its_remedy(before)
+  prove if before.is_in_proportion() { @is_in_proportion() }
 }
 
 pub fn SturdyMap.size(self) -> Size { @values.size }
@@ -248,9 +258,27 @@ pub inline fn SturdyMap.remove(edit self, key: K) -> V? {
     @history.decisions.last()?.load.crowded == (old self).crowded_without(key)
   }
 
+  spec before = self
   position = try @index.swap_remove(key, @hasher.hash(key))
   value = @values.swap_remove(position)
+  prove @load().crowded == before.crowded_without(key)
+  prove every other: K {
+    other == key or identical(@value_of(other), before.value_of(other))
+  }
+
   if @should_shrink() { @shrink() }
+
+  // The claims on every method are proved one at a time. Together they're at the prover's limit,
+  // and a user's `stet prove deps` has no saved proof to fall back on.
+  prove @has_seeds_of(before) and @size() == before.size() - 1
+  prove @revives_no_seed(before)
+  prove @obeys_reseed_limit(before)
+  prove @answers_floods(before)
+  prove @reports_its_remedy(before)
+  prove @accounts_for_its_remedy(before)
+  prove if before.is_in_proportion() { @is_in_proportion() }
+  prove @obeys_growth_rule(before)
+  prove @applies_the_right_remedy(before)
   value
 }
 
@@ -353,6 +381,9 @@ inline fn SturdyMap.should_shrink(self) -> Bool {
 fn SturdyMap.shrink(edit self) {
   proved require @should_shrink()
   claim @has_entries_of(old self) and @shrank_if_mostly_empty(old @load().buckets)
+  claim @load().buckets < old @load().buckets and @is_in_proportion()
+  claim @accounts_for_its_remedy(old self) and @history.has_nothing_new_on(:chance, old @history)
+  claim @reports_resize(old self)
 
   load = @load()
   @index.resize(max(table_of_at_least(load.entries), @reservation.floor))
