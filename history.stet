@@ -125,6 +125,7 @@ fn line_past_the_limit(decisions: [Decision]) -> Size? {
 
   var newer = 0
   for at, decision in reverse decisions {
+    // `newer` counts the lines so far that can drop out.
     invariant newer == decisions[at..].count(each => each.can_drop_out()) and newer <= 64
 
     if decision.is_failed_reseed() { continue }

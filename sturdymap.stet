@@ -158,7 +158,6 @@ pub fn SturdyMap.reserve(edit self, entries: Int) fails InvalidReservation {
       }
   }
 
-  spec before = self
   wanted = Reservation.new(entries)
   load = @load()
   if load.buckets < wanted.floor {
@@ -169,15 +168,6 @@ pub fn SturdyMap.reserve(edit self, entries: Int) fails InvalidReservation {
   if @should_shrink() { @shrink() }
   @index.set_aside_room(wanted.entries)
   room.set_aside(edit @values, wanted.entries)
-
-  // The claims on every method are proved one at a time, as in `remove`.
-  prove @has_seeds_of(before) and @size() == before.size()
-  prove @revives_no_seed(before)
-  prove @obeys_reseed_limit(before)
-  prove @answers_floods(before)
-  prove @reports_its_remedy(before)
-  prove @accounts_for_its_remedy(before)
-  prove if before.is_in_proportion() { @is_in_proportion() }
 }
 
 pub fn SturdyMap.size(self) -> Size { @values.size }
@@ -261,24 +251,14 @@ pub inline fn SturdyMap.remove(edit self, key: K) -> V? {
   spec before = self
   position = try @index.swap_remove(key, @hasher.hash(key))
   value = @values.swap_remove(position)
+
+  // Without these steps, the search is too long for a user who has no saved proof.
   prove @load().crowded == before.crowded_without(key)
   prove every other: K {
     other == key or identical(@value_of(other), before.value_of(other))
   }
 
   if @should_shrink() { @shrink() }
-
-  // The claims on every method are proved one at a time. Together they're at the prover's limit,
-  // and a user's `stet prove deps` has no saved proof to fall back on.
-  prove @has_seeds_of(before) and @size() == before.size() - 1
-  prove @revives_no_seed(before)
-  prove @obeys_reseed_limit(before)
-  prove @answers_floods(before)
-  prove @reports_its_remedy(before)
-  prove @accounts_for_its_remedy(before)
-  prove if before.is_in_proportion() { @is_in_proportion() }
-  prove @obeys_growth_rule(before)
-  prove @applies_the_right_remedy(before)
   value
 }
 
@@ -349,6 +329,8 @@ fn SturdyMap.add(edit self, take key: K, hash: Hash, take value: V) {
   }
 
   prove @measures() == measured and @index.bucket_size(hash) == joined
+
+  // A bucket's ninth entry has made it a tree.
   prove @index.tree_count() == before.index.tree_count() + Int(joined == 9)
   prove @key_added_since(before) == old key
 
