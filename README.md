@@ -81,7 +81,7 @@ fn replace_leaked_seeds(edit visits: SturdyMap<Text, Int>) {
 }
 ```
 
-Discarding changes nothing but the spares, and `add_seed` still refuses a discarded seed as a repeat.
+Discarding changes nothing but the spares, and `add_seed` still refuses a discarded seed as a repeat. If reseeding has already stopped, the change is refused, and you need a new map.
 
 A `change_seed` that fails changes nothing, and its error says why:
 
@@ -173,6 +173,8 @@ Four buckets share one cache line, so a bucket takes 16 bytes, and an entry take
 
 ## What's proved
 
+To check these proofs yourself, run `stet prove deps` in your project. It takes about two minutes on four cores.
+
 **Entries**
 
 - You get back what you last stored under a key until you remove it, and changing one key leaves the others alone.
@@ -194,6 +196,8 @@ Four buckets share one cache line, so a bucket takes 16 bytes, and an entry take
 
 - Every reseed makes the oldest spare the map's seed, and hashes each key again. That the hashes then depend on that seed is only tested.
 - `change_seed` keeps the entries, their order, the number of buckets and the reservation. It's refused exactly when no seed is spare or the failures have reached their limit, and then nothing changes.
+- `discard_spare_seeds` never fails, leaves no seed spare and changes nothing else. A discarded seed never becomes the map's seed, and `add_seed` refuses it.
+- The steps for leaked spares end on the fresh seed whatever keys the map holds, unless reseeding had already stopped or that seed is refused as a repeat.
 - A reseed counts as a failure exactly when it leaves a bucket of more than 32, or too many entries crowded: more than 8 + size / 32 if the map started it, and more than 16 + size / 16 if you asked for it. Once the failures reach their limit, the seed never changes again.
 
 **Decisions and the report**
@@ -217,7 +221,7 @@ Four buckets share one cache line, so a bucket takes 16 bytes, and an entry take
 
 `stet add` still tells you of 74 unproved guards and 2 calls of `panic`, because it doesn't read proved.stet. That file proves that the guards can't fail, and the two panics are the limits above. The guards stay in your program, and are checked at run time whatever your key type is.
 
-You can release a program that says `must terminate`. One that says `must not panic` is refused, because of those two panics.
+You can release a program that says `must terminate`. One that says `must not panic` is refused, since a map can run out of room or of stack.
 
 ### Only tested
 
@@ -228,4 +232,4 @@ You can release a program that says `must terminate`. One that says `must not pa
 - That a shrink gives memory back, and that reserved room is set aside and kept, also in a copy that has reserved again.
 - That `hash_text` and `hash_bytes` are SipHash-1-3, and the speed.
 
-The tests also compare the map with the built-in Map under hashes from good to constant, compare its decisions and diagnosis with a plain model on up to thousands of keys, and compare its packed table with a plain one. Scripts measure the real work of lookups, insertions and removals on long keys, measure the memory that's kept after a flood or a reservation, run a million colliding keys through it, flood a million ordinary keys with 60,000 colliding ones, and change the seed of such a map.
+The tests also compare the map with the built-in Map under hashes from good to constant, compare its decisions and diagnosis with a plain model on up to thousands of keys, and compare its packed table with a plain one. Scripts measure the real work of lookups, insertions and removals on long keys, measure the memory that's kept after a flood or a reservation, run a million colliding keys through it, flood a million ordinary keys with 60,000 colliding ones, and change the seed of such a map. Another checks that every loop is seen to end without the claims. The two scripts in slow/ add the package to a new project, and run `stet prove deps` and a release with `must terminate`. The gate leaves those two out, so run them after a change to the code or its claims.
