@@ -28,7 +28,7 @@ fn check_rules(take hash: fn(Int, u64) -> u64, expected_reseeds: Int) {
 }
 
 // Negative keys all collide under any seed below `first_good_seed`.
-fn flood_hash(key: Int, seed: u64, first_good_seed: u64) -> u64 {
+fn hash_bad_at_first(key: Int, seed: u64, first_good_seed: u64) -> u64 {
   if key < 0 and seed < first_good_seed { 0 } else { hash_int(key, seed) }
 }
 
@@ -36,7 +36,7 @@ fn flood_hash(key: Int, seed: u64, first_good_seed: u64) -> u64 {
 // crowds no other bucket.
 fn check_flood(first_good_seed: u64, expected_reseeds: Int, expected_cause: Cause?) {
   flood_size = 60_000
-  var map = SturdyMap<Int, Int>.new(flood_hash(_, _, first_good_seed), 1)
+  var map = SturdyMap<Int, Int>.new(hash_bad_at_first(_, _, first_good_seed), 1)
   for seed in 2..=5 { map.add_seed(u64(seed)) }
   for key in 1..=1_000_000 { _ = map.put(key, key) }
   for key in 1..=flood_size { _ = map.put(-key, key) }
@@ -70,7 +70,7 @@ fn check_shrinking() {
 
 // The flood collides under seeds 1 and 2, so the first change fails to help and the second helps.
 fn check_changing_seed() {
-  var map = SturdyMap<Int, Int>.new(flood_hash(_, _, 3), 1)
+  var map = SturdyMap<Int, Int>.new(hash_bad_at_first(_, _, 3), 1)
   keys = List.filled_by(key_count, n => n - 60_000)
   for key in keys { _ = map.put(key, -key) }
   for seed in 2..=3 {

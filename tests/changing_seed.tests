@@ -1,6 +1,8 @@
 import sturdymap { CannotChangeSeed, Decision, LargestBucket, Load, RepeatedSeed, Reseeding }
-import sturdymap { SturdyMap, hash_int }
-import ./hashes { filled_map, history_lines, last_line, put_range, reseeds }
+import sturdymap { SturdyMap }
+import ./helpers/hashes { flood_hash }
+import ./helpers/maps { filled_map, put_range }
+import ./helpers/reports { history_lines, last_line, reseeds, shrinks }
 
 test "changing the seed keeps the entries and the buckets, and is reported as a reseed" {
   var map = filled_map(:good, [1], 0)
@@ -38,12 +40,8 @@ test "even an empty map changes its seed, but each change needs a spare" {
   expect map.add_seed(each(1, 2)) fails RepeatedSeed {}
 }
 
-fn leaked_hash(key: Int, seed: u64) -> u64 {
-  if key < 0 and seed == 1 { 0 } else { hash_int(key, seed) }
-}
-
 test "a new seed scatters an attack that was too quiet to set off a reseed" {
-  var map = SturdyMap<Int, Int>.new(leaked_hash, 1)
+  var map = SturdyMap<Int, Int>.new(flood_hash(_, _, 0), 1)
   map.add_seed(2)
   put_range(edit map, 1, 900)
   for key in 1..=40 { _ = map.put(-key, key) }

@@ -3,7 +3,7 @@
 import random
 import splitmix
 import sturdymap { SturdyMap, hash_int }
-import ./hashes { reseeds }
+import ./helpers/reports { reseeds }
 
 // Each four in a row differ only in their top two bits once splitmix has taken its first step.
 fn aimed_at_splitmix(n: Int) -> Int {

@@ -1,5 +1,5 @@
 import sturdymap { SturdyMap }
-import ./hashes { constant_hash }
+import ./helpers/hashes { constant_hash }
 
 type Order = rising | falling | zigzag | scattered
 

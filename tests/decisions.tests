@@ -1,7 +1,7 @@
-// A bucket of 65 is only within the limit on crowded entries in a map of 784 or more, so these maps
-// go up to thousands of keys.
+// Compares the remedies and the report with the plain model's. A bucket of 65 is only within the
+// limit on crowded entries in a map of 784 or more, so these maps go up to thousands of keys.
 import sturdymap { CannotChangeSeed, Cause, SturdyMap, hash_int }
-import ./plain_map { PlainMap }
+import ./helpers/plain_map { PlainMap }
 
 // Ordinary keys don't collide. A clump is twelve keys that always do. A passing flood collides
 // under an even seed, and a lasting one under any.

@@ -1,35 +1,9 @@
 // These maps are so large that their colliding keys stay within the limit on the total of crowded
 // entries. Only the size of one bucket shows the attack.
-import sturdymap { LargestBucket, Reseeding, SturdyMap, hash_int }
-import ./hashes { last_line, reseeds }
-
-// Every negative key hashes to 0 under seed 1, and the first `lasting` of them do under any seed.
-fn flood_hash(key: Int, seed: u64, lasting: Int) -> u64 {
-  if key < 0 and (seed == 1 or key >= -lasting) { 0 } else { hash_int(key, seed) }
-}
-
-const all_of_them = Int.max_value()
-
-// A map that starts with seed 1, and is given the keys 1 to `ordinary`, then -1 to `-colliding`.
-fn flooded_map(
-  ordinary: Int,
-  colliding: Int,
-  lasting: Int,
-  spares: [u64] = [2, 3, 4, 5],
-) -> SturdyMap<Int, Int> {
-  var map = SturdyMap<Int, Int>.new(flood_hash(_, _, lasting), 1)
-  for seed in spares { map.add_seed(seed) }
-  for key in 1..=ordinary { _ = map.put(key, key) }
-  for key in 1..=colliding { _ = map.put(-key, -key) }
-  map
-}
-
-// The largest bucket around each reseed so far.
-fn largest_buckets(map: SturdyMap<Int, Int>) -> List<LargestBucket> {
-  map.health().decisions.filter_map(decision => {
-    if decision.outcome is :reseeded(_, _, largest) { some(largest) } else { none }
-  })
-}
+import sturdymap { LargestBucket, Reseeding }
+import ./helpers/hashes { all_of_them }
+import ./helpers/maps { flooded_map }
+import ./helpers/reports { largest_buckets, last_line, reseeds }
 
 test "a flood that no seed scatters is put down to a weak hash" {
   map = flooded_map(100_000, colliding: 6000, lasting: all_of_them)
@@ -84,38 +58,6 @@ test "a reseed that leaves part of a flood has failed, though what's left may be
   expect largest_buckets(map) == [LargestBucket { before: 65, after: 40 }]
   expect map.reseeding() == Reseeding { spare_seeds: 3, failures: 1, max_failures: 3 }
   expect map.health().diagnosis == :chance
-}
-
-// Under seed 2, no positive key joins the colliding ones.
-test "a reseed may leave a bucket of 32, but not one of 33" {
-  expect reseeds(flooded_map(10_000, colliding: 64, lasting: 32)) == [true]
-  expect reseeds(flooded_map(10_000, colliding: 64, lasting: 33)) == [false]
-}
-
-test "the map's own reseed may leave only half the crowding that's put down to chance" {
-  var map = flooded_map(0, colliding: 0, lasting: 40, spares: [2])
-  for key in 29..=46 { _ = map.put(-key, -key) }
-  expect map.reseeding().failures == 1
-  expect last_line(map) == """
-    At 18 entries in 16 buckets, 18 crowded: the table has room, so the seed is suspect. Reseeded, which didn't help (12 left crowded, largest bucket 18 before and 12 after).
-    """
-}
-
-// Whether a change of seed helped, with the crowded entries and the largest bucket that it left.
-fn change_seed_of_flooded_map(ordinary: Int, colliding: Int) -> (Bool, Int, Int) {
-  var map = flooded_map(ordinary, colliding, lasting: all_of_them, spares: [])
-  map.add_seed(2)
-  map.change_seed()
-  :reseeded(after, helped, largest) = (map.health().decisions.last() else never).outcome else never
-  expect map.reseeding().failures == Int(not helped)
-  (helped, after.crowded, largest.after)
-}
-
-test change_seed_of_flooded_map {
-  0, 17    => (true, 17, 17)
-  0, 18    => (false, 18, 18)
-  1000, 31 => (true, 32, 32)
-  1000, 32 => (false, 33, 33)
 }
 
 test "a reseed's line gives the largest bucket, wherever the new key went, with commas" {

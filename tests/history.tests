@@ -1,5 +1,6 @@
 import sturdymap { SturdyMap, Totals }
-import ./hashes { filled_map, history_lines, put_range, remove_range, reseeds }
+import ./helpers/maps { filled_map, put_range, remove_range }
+import ./helpers/reports { history_lines, reseeds, shrinks }
 
 // Each round grows the table to 8 buckets, and shrinks it to 4.
 fn churn(edit map: SturdyMap<Int, Int>, rounds: Int) {

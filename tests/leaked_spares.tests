@@ -1,7 +1,8 @@
 // Someone who knows the spare seeds chooses the keys.
 import sturdymap { Health, RepeatedSeed, Reseeding, SturdyMap, hash_int }
-import ./hashes { filled_map, last_line, put_range }
-import ./plain_map { bucket_of }
+import ./helpers/maps { filled_map, put_range }
+import ./helpers/plain_map { bucket_of }
+import ./helpers/reports { last_line }
 
 // These are README.md's steps, up to the new spares.
 fn replace_leaked_seeds(edit map: SturdyMap<Int, Int>, fresh: u64) {

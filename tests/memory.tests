@@ -1,6 +1,6 @@
 // test/memory.py measures the memory that these functions hold.
 import sturdymap { SturdyMap, hash_int }
-import ./hashes { filled_map, put_range, remove_range }
+import ./helpers/maps { filled_map, put_range, remove_range }
 
 // Floods each map in turn, and keeps them all. Returns the entries that are left.
 fn flood_maps(count: Int) -> Int {

@@ -1,6 +1,8 @@
 import random
 import sturdymap { Decision, Load, Reseeding }
-import ./hashes { Quality, filled_map, reseeds }
+import ./helpers/hashes { Quality }
+import ./helpers/maps { filled_map }
+import ./helpers/reports { reseeds }
 
 test "the table doubles when it's full and at no other time, whatever the hash" {
   var map = filled_map(each(Quality.all), [2, 4, 6, 7], 0), grew_at = List<Int>()

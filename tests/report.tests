@@ -1,5 +1,6 @@
 import sturdymap { SturdyMap }
-import ./hashes { constant_hash, filled_map }
+import ./helpers/hashes { constant_hash }
+import ./helpers/maps { filled_map }
 
 test "an empty map has nothing to explain" {
   expect "{filled_map(:good, [1], 0).health()}" == """

@@ -1,5 +1,6 @@
 import sturdymap { Decision, InvalidReservation, Load, Reseeding }
-import ./hashes { filled_map, last_line, put_range, remove_range, reseeds, shrinks }
+import ./helpers/maps { filled_map, put_range, remove_range }
+import ./helpers/reports { last_line, reseeds, shrinks }
 
 test "a reservation grows the table at once, and holds it there until it's lowered" {
   var map = filled_map(:good, [1], 0)

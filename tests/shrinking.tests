@@ -1,5 +1,6 @@
 import sturdymap { Decision, Load, Reseeding }
-import ./hashes { filled_map, last_line, put_range, remove_range, reseeds, shrinks }
+import ./helpers/maps { filled_map, put_range, remove_range }
+import ./helpers/reports { last_line, reseeds, shrinks }
 
 test "a table shrinks once it has more than 4 buckets for each entry" {
   var map = filled_map(:good, [1], 0)
