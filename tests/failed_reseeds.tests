@@ -14,7 +14,7 @@ test "the map's own reseed may leave only half the crowding that's put down to c
   for key in 29..=46 { _ = map.put(-key, -key) }
   expect map.reseeding().failures == 1
   expect last_line(map) == """
-    At 18 entries in 16 buckets, 18 crowded: the table has room, so the seed is suspect. Reseeded, which didn't help (12 left crowded, largest bucket 18 before and 12 after).
+    - At 18 entries in 16 buckets, 18 crowded: the table has room, so the seed is suspect. Reseeded, which didn't help (12 left crowded, largest bucket 18 before and 12 after).
     """
 }
 

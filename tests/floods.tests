@@ -28,7 +28,7 @@ test "a bucket of 64 may be chance, and one of 65 isn't" {
   _ = map.put(-63, -63)
   expect reseeds(map) == [true]
   expect last_line(map) == """
-    At 10,063 entries in 8,192 buckets, 65 crowded: the table has room, so the seed is suspect. Reseeded, which helped (0 left crowded, largest bucket 65 before and 7 after).
+    - At 10,063 entries in 8,192 buckets, 65 crowded: the table has room, so the seed is suspect. Reseeded, which helped (0 left crowded, largest bucket 65 before and 7 after).
     """
 }
 
@@ -65,7 +65,7 @@ test "a reseed's line gives the largest bucket, wherever the new key went, with 
   map.add_seed(2)
   _ = map.put(30_001, 30_001)
   expect last_line(map) == """
-    At 31,501 entries in 16,384 buckets, 1,529 crowded: the table has room, so the seed is suspect. Reseeded, which didn't help (1,219 left crowded, largest bucket 1,502 before and 1,200 after).
+    - At 31,501 entries in 16,384 buckets, 1,529 crowded: the table has room, so the seed is suspect. Reseeded, which didn't help (1,219 left crowded, largest bucket 1,502 before and 1,200 after).
     """
 }
 

@@ -1,5 +1,5 @@
 import sturdymap { SturdyMap, Totals }
-import ./helpers/maps { filled_map, put_range, remove_range }
+import ./helpers/maps { empty_map, put_range, remove_range }
 import ./helpers/reports { history_lines, reseeds, shrinks }
 
 // Each round grows the table to 8 buckets, and shrinks it to 4.
@@ -11,7 +11,7 @@ fn churn(edit map: SturdyMap<Int, Int>, rounds: Int) {
 }
 
 test "the history keeps 64 lines, and adds up the earlier ones" {
-  var map = filled_map(:good, [1], 0)
+  var map = empty_map(:good)
   churn(edit map, 32)
   lines = history_lines(map)
   expect lines.size == 64 and map.health().earlier == Totals {}
@@ -28,7 +28,7 @@ test "the history keeps 64 lines, and adds up the earlier ones" {
 }
 
 test "a failed reseed never drops out" {
-  var map = filled_map(:constant, [1, 2, 3, 4, 5], 0)
+  var map = empty_map(:constant, spares: [2, 3, 4, 5])
   put_range(edit map, 1, 200)
   remove_range(edit map, 1, 200)
   churn(edit map, 100)
@@ -43,7 +43,7 @@ test "a failed reseed never drops out" {
 }
 
 test "failed reseeds keep their places among the other lines, and push none of them out" {
-  var map = filled_map(:constant, [1], 0, max_failed_reseeds: 100)
+  var map = empty_map(:constant, max_failed_reseeds: 100)
   churn(edit map, 40)
   put_range(edit map, 1, 129)
   before = map.health()
@@ -58,7 +58,7 @@ test "failed reseeds keep their places among the other lines, and push none of t
 }
 
 test "a line on trees adds as many as it counted, and a reservation's counts as a growth" {
-  var map = filled_map(:constant, [1], 0)
+  var map = empty_map(:constant)
   map.reserve(9)
   put_range(edit map, 1, 8)
   for _ in 0..3 {

@@ -1,6 +1,6 @@
 // Someone who knows the spare seeds chooses the keys.
 import sturdymap { Health, RepeatedSeed, Reseeding, SturdyMap, hash_int }
-import ./helpers/maps { filled_map, put_range }
+import ./helpers/maps { empty_map, put_range }
 import ./helpers/plain_map { bucket_of }
 import ./helpers/reports { last_line }
 
@@ -25,7 +25,7 @@ fn put_aimed_keys(edit map: SturdyMap<Int, Int>, seed: u64, count: Int, after: I
 }
 
 test "the steps for leaked spares end on the fresh seed, though keys were aimed at the spares" {
-  var map = filled_map(:good, [1, 2, 3, 4, 5], 0)
+  var map = empty_map(:good, spares: [2, 3, 4, 5])
   for key in 1..=10_000 { _ = map.put(-key, key) }
   expect put_aimed_keys(edit map, seed: 2, count: 33, after: 0) == 258_427
   expect put_aimed_keys(edit map, seed: 3, count: 33, after: 258_427) == 598_812
@@ -34,7 +34,7 @@ test "the steps for leaked spares end on the fresh seed, though keys were aimed 
   replace_leaked_seeds(edit map, fresh: 987_654_321)
   expect map.reseeding() == Reseeding { spare_seeds: 0, failures: 0, max_failures: 3 }
   expect last_line(map) == """
-    At 10,099 entries in 8,192 buckets, 0 crowded: a new seed was asked for. Reseeded, which helped (0 left crowded, largest bucket 7 before and 7 after).
+    - At 10,099 entries in 8,192 buckets, 0 crowded: a new seed was asked for. Reseeded, which helped (0 left crowded, largest bucket 7 before and 7 after).
     """
 
   _ = put_aimed_keys(edit map, seed: 4, count: 40, after: 795_959)
@@ -42,7 +42,7 @@ test "the steps for leaked spares end on the fresh seed, though keys were aimed 
 }
 
 test "discarding changes only the spares, which are still refused as repeats" {
-  var map = filled_map(:good, [1, 2, 3], 0)
+  var map = empty_map(:good, spares: [2, 3])
   put_range(edit map, 1, 100)
   before = map.health()
   keys = List.filled_by(100, n => n + 1)
@@ -61,7 +61,8 @@ test "discarding changes only the spares, which are still refused as repeats" {
 
 test "spares can be discarded once reseeding has stopped, which wins back no failure" {
   limit = each(0, 3)
-  var map = filled_map(:constant, [1, 2, 3, 4, 5], 40, limit)
+  var map = empty_map(:constant, spares: [2, 3, 4, 5], max_failed_reseeds: limit)
+  put_range(edit map, 0, 39)
   map.reserve(1000)
   before = map.health()
   map.discard_spare_seeds()
@@ -72,7 +73,8 @@ test "spares can be discarded once reseeding has stopped, which wins back no fai
 }
 
 test "a crowded map doesn't reseed itself with a seed that was discarded" {
-  var map = filled_map(:fickle, [2], 40)
+  var map = empty_map(:fickle, seed: 2)
+  put_range(edit map, 0, 39)
   map.add_seed(3)
   expect map.health().diagnosis == :unlucky_seed
   map.discard_spare_seeds()

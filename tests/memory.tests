@@ -1,12 +1,12 @@
 // test/memory.py measures the memory that these functions hold.
 import sturdymap { SturdyMap, hash_int }
-import ./helpers/maps { filled_map, put_range, remove_range }
+import ./helpers/maps { empty_map, put_range, remove_range }
 
 // Floods each map in turn, and keeps them all. Returns the entries that are left.
 fn flood_maps(count: Int) -> Int {
   maps = List.filled_by(count, _ => {
-    var map = filled_map(:good, [1], 10)
-    put_range(edit map, 10, 60_000)
+    var map = empty_map(:good)
+    put_range(edit map, 0, 60_000)
     remove_range(edit map, 10, 60_000)
     map
   })

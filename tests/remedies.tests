@@ -1,11 +1,11 @@
 import random
 import sturdymap { Decision, Load, Reseeding }
 import ./helpers/hashes { Quality }
-import ./helpers/maps { filled_map }
+import ./helpers/maps { empty_map, put_range }
 import ./helpers/reports { reseeds }
 
 test "the table doubles when it's full and at no other time, whatever the hash" {
-  var map = filled_map(each(Quality.all), [2, 4, 6, 7], 0), grew_at = List<Int>()
+  var map = empty_map(each(Quality.all), seed: 2, spares: [4, 6, 7]), grew_at = List<Int>()
   for key in 0..200 {
     buckets = map.load().buckets
     _ = map.put(key, key)
@@ -18,7 +18,8 @@ test "the table doubles when it's full and at no other time, whatever the hash" 
 }
 
 test "an unlucky seed is replaced, and the trees go with it" {
-  map = filled_map(:fickle, [2, 4, 5, 6], 100)
+  var map = empty_map(:fickle, seed: 2, spares: [4, 5, 6])
+  put_range(edit map, 0, 99)
   expect reseeds(map) == [false, true]
   expect map.reseeding() == Reseeding { spare_seeds: 1, failures: 1, max_failures: 3 }
   expect map.health().trees == 0 and map.health().diagnosis is none
@@ -27,7 +28,12 @@ test "an unlucky seed is replaced, and the trees go with it" {
 
 test "reseeding stops after the set number of failures, though seeds are left" {
   limit = each(0..=4)
-  map = filled_map(each(Quality.coarse, :constant), [1, 2, 3, 4, 5, 6, 7], 200, limit)
+  var map = empty_map(
+    each(Quality.coarse, :constant),
+    spares: [2, 3, 4, 5, 6, 7],
+    max_failed_reseeds: limit,
+  )
+  put_range(edit map, 0, 199)
   expect reseeds(map) == List.filled(limit, false)
   expect map.reseeding().spare_seeds == 6 - limit
   expect map.health().diagnosis == if limit == 0 { :undetermined } else { :weak_hash }
@@ -35,7 +41,8 @@ test "reseeding stops after the set number of failures, though seeds are left" {
 }
 
 test "emptying a map doesn't start reseeding again" {
-  var map = filled_map(:constant, [1, 2, 3], 50, max_failed_reseeds: 1)
+  var map = empty_map(:constant, spares: [2, 3], max_failed_reseeds: 1)
+  put_range(edit map, 0, 49)
   for key in 0..50 { _ = map.remove(key) }
   expect map.health().diagnosis is none and map.health().trees == 0
   for key in 0..50 { _ = map.put(key, key) }
@@ -43,7 +50,8 @@ test "emptying a map doesn't start reseeding again" {
 }
 
 test "a map that ran out of seeds doesn't blame the hash, and uses a seed that comes later" {
-  var map = filled_map(:fickle, [2, 4], 100)
+  var map = empty_map(:fickle, seed: 2, spares: [4])
+  put_range(edit map, 0, 99)
   expect map.health().diagnosis == :undetermined
   map.add_seed(5)
   _ = map.put(100, 0)
@@ -55,7 +63,8 @@ test "a good hash isn't blamed for the crowding that chance causes" {
   seed = u64(each(0..30))
 
   // This is as full as the table gets, and its keys are replaced many times over.
-  var map = filled_map(:good, [seed, seed + 1], 256), rng = random.new(seed)
+  var map = empty_map(:good, seed: seed, spares: [seed + 1]), rng = random.new(seed)
+  put_range(edit map, 0, 255)
   for key in 256..3000 {
     _ = map.remove(map.keys()[rng.below(256)])
     _ = map.put(key, key)
@@ -65,7 +74,8 @@ test "a good hash isn't blamed for the crowding that chance causes" {
 }
 
 test "making one tree over and over doesn't lengthen the history" {
-  var map = filled_map(:constant, [1], 9)
+  var map = empty_map(:constant)
+  put_range(edit map, 0, 8)
   for _ in 0..500 {
     _ = map.remove(0)
     _ = map.put(0, 0)

@@ -1,9 +1,9 @@
 import sturdymap { SturdyMap }
 import ./helpers/hashes { constant_hash }
-import ./helpers/maps { filled_map }
+import ./helpers/maps { empty_map, put_range }
 
 test "an empty map has nothing to explain" {
-  expect "{filled_map(:good, [1], 0).health()}" == """
+  expect "{empty_map(:good).health()}" == """
     Load: 0 entries in 4 buckets, 0 crowded
     Lookups: at most 0 comparisons, with 0 trees
     Seeds: 0 spare, and 0 of 3 allowed failures used
@@ -12,7 +12,8 @@ test "an empty map has nothing to explain" {
 }
 
 test "the report explains each choice, and is the same whatever the seeds are" (seed: u64) {
-  map = filled_map(:constant, [seed, seed ^ 1, seed ^ 2], 20, max_failed_reseeds: 1)
+  var map = empty_map(:constant, seed: seed, spares: [seed ^ 1, seed ^ 2], max_failed_reseeds: 1)
+  put_range(edit map, 0, 19)
   expect "{map.health()}" == """
     Load: 20 entries in 16 buckets, 20 crowded
     Lookups: at most 6 comparisons, with 1 tree
@@ -28,13 +29,16 @@ test "the report is the same whatever the keys and values are" (first: i32, gap:
   var map = SturdyMap<Int, Int>.new(constant_hash, 1)
   map.add_seed(2)
   for n in 0..20 { _ = map.put(first + n * (Int(gap) + 1), value) }
-  expect "{map.health()}" == "{filled_map(:constant, [1, 2], 20).health()}"
+  var plain = empty_map(:constant, spares: [2])
+  put_range(edit plain, 0, 19)
+  expect "{map.health()}" == "{plain.health()}"
 }
 
 test "trees that have different causes are explained apart" {
   // The table is grown first, and each bucket is left with 8 entries, so that no rebuild comes
   // between the three trees.
-  var map = filled_map(:coarse, [1], 100)
+  var map = empty_map(:coarse)
+  put_range(edit map, 0, 99)
   for key in 24..100 { _ = map.remove(key) }
   for key in 24..27 { _ = map.put(key, key) }
   expect map.health().trees == 3
@@ -45,7 +49,7 @@ test "trees that have different causes are explained apart" {
 }
 
 test "refusing a repeated seed doesn't give it away" {
-  var map = filled_map(:good, [41, 42], 0), message: Text = ""
+  var map = empty_map(:good, seed: 41, spares: [42]), message: Text = ""
   map.add_seed(each(41, 42)) catch problem { message = "{problem}" }
   expect message == "the map has been given this seed before"
   expect map.reseeding().spare_seeds == 1

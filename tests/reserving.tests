@@ -1,9 +1,9 @@
 import sturdymap { Decision, InvalidReservation, Load, Reseeding }
-import ./helpers/maps { filled_map, put_range, remove_range }
+import ./helpers/maps { empty_map, put_range, remove_range }
 import ./helpers/reports { last_line, reseeds, shrinks }
 
 test "a reservation grows the table at once, and holds it there until it's lowered" {
-  var map = filled_map(:good, [1], 0)
+  var map = empty_map(:good)
   map.reserve(1000)
   expect "{map.health()}" == """
     Load: 0 entries in 512 buckets, 0 crowded
@@ -26,12 +26,12 @@ test "a reservation grows the table at once, and holds it there until it's lower
   map.reserve(0)
   expect map.load().buckets == 16 and not "{map.health()}".contains("Reserved")
   expect last_line(map) == """
-    At 10 entries in 64 buckets, 0 crowded: the table is mostly empty. Shrank to 16 buckets (0 left crowded).
+    - At 10 entries in 64 buckets, 0 crowded: the table is mostly empty. Shrank to 16 buckets (0 left crowded).
     """
 }
 
 test "a reservation only resizes a table that's too small or mostly empty" {
-  var map = filled_map(:good, [1], 0)
+  var map = empty_map(:good)
   map.reserve(8)
   expect map.load().buckets == 4 and map.health().decisions.is_empty()
   for (entries, buckets) in [(9, 8), (1024, 512), (1025, 1024)] {
@@ -49,7 +49,7 @@ test "a reservation only resizes a table that's too small or mostly empty" {
 
 // test/memory.py checks that the copy then has its room for keys and values.
 test "a copy keeps the reservation and the floor, and reserving again doesn't change its report" {
-  var original = filled_map(:good, [1], 0)
+  var original = empty_map(:good)
   original.reserve(20_000)
   var copied = copy original
   expect copied.load().buckets == 16_384 and copied.health().reserved == 20_000
@@ -63,7 +63,7 @@ test "a copy keeps the reservation and the floor, and reserving again doesn't ch
 
 test "a reservation that no map could hold is refused, and changes nothing" {
   entries = each((1 << 32) + 1, Int.max_value(), -1, Int.min_value())
-  var map = filled_map(:good, [1], 0)
+  var map = empty_map(:good)
   map.reserve(1025)
   before = map.health()
   expect map.reserve(entries) fails InvalidReservation(problem) and problem.entries == entries
@@ -71,7 +71,7 @@ test "a reservation that no map could hold is refused, and changes nothing" {
 }
 
 test "the report and the refusal put a reservation in words" {
-  var map = filled_map(:good, [1], 0), message: Text = ""
+  var map = empty_map(:good), message: Text = ""
   map.reserve(1)
   expect "{map.health()}".lines()[1] == "Reserved: room for 1 entry"
   map.reserve((1 << 32) + 1) catch problem { message = "{problem}" }
@@ -79,7 +79,8 @@ test "the report and the refusal put a reservation in words" {
 }
 
 test "reserving leaves the entries, the seeds and the failures alone, however crowded the table is" {
-  var map = filled_map(:constant, [1, 2], 40)
+  var map = empty_map(:constant, spares: [2])
+  put_range(edit map, 0, 39)
   map.add_seed(3)
   (keys, values) = (copy map.keys(), copy map.values())
   for entries in [1000, 0] {

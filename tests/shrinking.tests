@@ -1,9 +1,9 @@
 import sturdymap { Decision, Load, Reseeding }
-import ./helpers/maps { filled_map, put_range, remove_range }
+import ./helpers/maps { empty_map, put_range, remove_range }
 import ./helpers/reports { last_line, reseeds, shrinks }
 
 test "a table shrinks once it has more than 4 buckets for each entry" {
-  var map = filled_map(:good, [1], 0)
+  var map = empty_map(:good)
   put_range(edit map, 1, 200)
   expect map.load().buckets == 128
   remove_range(edit map, 33, 200)
@@ -14,7 +14,7 @@ test "a table shrinks once it has more than 4 buckets for each entry" {
   expect map.keys() == List.filled_by(31, at => at + 1)
   expect map.keys().all(key => map.get(key) == -key)
   expect last_line(map) == """
-    At 31 entries in 128 buckets, 0 crowded: the table is mostly empty. Shrank to 32 buckets (0 left crowded).
+    - At 31 entries in 128 buckets, 0 crowded: the table is mostly empty. Shrank to 32 buckets (0 left crowded).
     """
 
   put_range(edit map, 32, 64)
@@ -26,12 +26,12 @@ test "a table shrinks once it has more than 4 buckets for each entry" {
 }
 
 test "a shrink doesn't reseed, however crowded the table is" {
-  var map = filled_map(:constant, [1], 0)
+  var map = empty_map(:constant)
   put_range(edit map, 1, 200)
   map.add_seed(2)
   remove_range(edit map, 32, 200)
   expect last_line(map) == """
-    At 31 entries in 128 buckets, 31 crowded: the table is mostly empty. Shrank to 32 buckets (31 left crowded).
+    - At 31 entries in 128 buckets, 31 crowded: the table is mostly empty. Shrank to 32 buckets (31 left crowded).
     """
 
   expect map.health().trees == 1 and map.health().diagnosis == :unlucky_seed
@@ -41,7 +41,8 @@ test "a shrink doesn't reseed, however crowded the table is" {
 }
 
 test "trees that come after a shrink start a new line" {
-  var map = filled_map(:constant, [1], 33)
+  var map = empty_map(:constant)
+  put_range(edit map, 0, 32)
   remove_range(edit map, 8, 32)
   put_range(edit map, 8, 8)
   remove_range(edit map, 7, 8)

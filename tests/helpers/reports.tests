@@ -8,12 +8,13 @@ pub fn reseeds(map: SturdyMap<Int, Int>) -> List<Bool> {
   })
 }
 
+// The history as the report prints it, where each line begins with "- ".
 pub fn history_lines(map: SturdyMap<Int, Int>) -> List<Text> {
   "{map.health()}".lines().filter(line => line.starts_with("- ")).map(line => "{line}")
 }
 
 pub fn last_line(map: SturdyMap<Int, Int>) -> Text {
-  "{map.health().decisions.last() else panic("there has been no remedy")}"
+  history_lines(map).last() else panic("there has been no remedy")
 }
 
 // The entries at each shrink so far, and the buckets that it left.
