@@ -152,3 +152,16 @@ test "a refusal says why, and gives away no seed" {
   expect "{CannotChangeSeed.reseeding_stopped(3)}"
     == "can't change the seed, since reseeding has stopped, with 3 of 3 allowed failures used"
 }
+
+test "the smallest and largest seeds are like any others" {
+  var map = empty_map(:good, seed: 0)
+  put_range(edit map, 1, 100)
+  map.add_seed(u64.max_value())
+  expect map.add_seed(0) fails RepeatedSeed {}
+  map.change_seed()
+  expect last_line(map) == """
+    - At 100 entries in 64 buckets, 0 crowded: a new seed was asked for. Reseeded, which helped (0 left crowded, largest bucket 5 before and 6 after).
+    """
+
+  expect map.add_seed(u64.max_value()) fails RepeatedSeed {}
+}

@@ -82,3 +82,14 @@ test "a crowded map doesn't reseed itself with a seed that was discarded" {
   put_range(edit map, 40, 40)
   expect map.load().crowded == 41
 }
+
+test "once reseeding has stopped, the steps for leaked spares leave the fresh seed unused" {
+  var map = empty_map(:constant, spares: [2, 3, 4, 5, 6])
+  put_range(edit map, 1, 40)
+  expect map.reseeding() == Reseeding { spare_seeds: 2, failures: 3, max_failures: 3 }
+  expect replace_leaked_seeds(edit map, fresh: 7) fails :reseeding_stopped(3)
+  expect map.reseeding().spare_seeds == 1
+
+  put_range(edit map, 41, 41)
+  expect map.reseeding().spare_seeds == 1 and map.health().diagnosis == :weak_hash
+}

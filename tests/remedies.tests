@@ -2,7 +2,7 @@ import random
 import sturdymap { Decision, Load, Reseeding }
 import ./helpers/hashes { Quality }
 import ./helpers/maps { empty_map, put_range }
-import ./helpers/reports { reseeds }
+import ./helpers/reports { last_line, reseeds }
 
 test "the table doubles when it's full and at no other time, whatever the hash" {
   var map = empty_map(each(Quality.all), seed: 2, spares: [4, 6, 7]), grew_at = List<Int>()
@@ -86,4 +86,21 @@ test "making one tree over and over doesn't lengthen the history" {
     Decision { cause: :full_table, load: Load { ..load, buckets: 4 }, outcome: :grew(load) },
     Decision { cause: :chance, load, outcome: :treeified(500) },
   ]
+}
+
+test "a key that fills the table only grows it, and a spare seed waits for the next" {
+  var map = empty_map(:constant)
+  put_range(edit map, 1, 32)
+  map.add_seed(2)
+  put_range(edit map, 33, 33)
+  expect map.reseeding().spare_seeds == 1
+  expect last_line(map) == """
+    - At 33 entries in 16 buckets, 33 crowded: the table is full. Grew to 32 buckets (33 left crowded).
+    """
+
+  put_range(edit map, 34, 34)
+  expect map.reseeding().spare_seeds == 0
+  expect last_line(map) == """
+    - At 34 entries in 32 buckets, 34 crowded: the table has room, so the seed is suspect. Reseeded, which didn't help (34 left crowded, largest bucket 34 before and 34 after).
+    """
 }

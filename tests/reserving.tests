@@ -99,3 +99,15 @@ test "reserving leaves the entries, the seeds and the failures alone, however cr
   put_range(edit map, 40, 40)
   expect reseeds(map) == [false, false]
 }
+
+test "reserving fewer entries than the map holds only sets the floor" {
+  var map = empty_map(:good)
+  put_range(edit map, 1, 1000)
+  var lines = "{map.health()}".lines().map(line => "{line}")
+  map.reserve(20)
+  lines.insert(1, "Reserved: room for 20 entries")
+  expect map.load().buckets == 512 and "{map.health()}" == lines.join("\n")
+
+  for key in 1..=1000 { expect map.remove(key) == -key }
+  expect shrinks(map) == [(127, 128), (31, 32), (7, 16)] and map.load().buckets == 16
+}
