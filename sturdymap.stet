@@ -22,7 +22,7 @@ import ./storage/bucket { Hash, flat_capacity, is_logarithmic }
 import ./storage/compare { comparisons_made }
 import ./storage/key_index { KeyIndex, is_swap_removal }
 import ./storage/room
-import ./storage/tree { Position }
+import ./storage/search { Position }
 
 // The parts of the health report.
 pub type Health = health.Health

@@ -5,9 +5,8 @@
 // entries by key, and a flat bucket by when they came.
 
 import ./compare { comparisons_made, is_same }
-import ./tree {
-  Position, Search, Tree, are_in_order, has_gained, height_is_logarithmic, is_new_key,
-}
+import ./search { Position, Search }
+import ./tree { Tree, are_in_order, has_gained, height_is_logarithmic, is_new_key }
 
 // A bucket with more entries than this is crowded.
 pub const flat_capacity = 8
@@ -55,7 +54,7 @@ pub fn Bucket.max_comparisons(self) -> Int {
 pub fn Bucket.search<K: Ordered>(self, keys: [K], key: K, hash: Hash) -> Search {
   proved require @is_sound(keys)
   claim if @has_tags_for(keys, key, hash) { result.is_right(@positions(), keys, key) }
-  claim if result.position is none { @belongs_at(keys, result.rank, key) }
+  claim if result.position is none { @belongs_at(keys, result.spot, key) }
   claim result.comparisons <= @max_comparisons()
   claim comparisons_made() == result.comparisons
 
@@ -115,7 +114,7 @@ pub fn Bucket.set(edit self, rank: Size, position: Position) {
 fn Flat.search<K: Ordered>(self, keys: [K], key: K, hash: Hash) -> Search {
   proved require every rank in 0..@size { @positions[rank] < keys.size }
   claim if @has_tags_for(keys, key, hash) { result.is_right(@positions[..@size], keys, key) }
-  claim if result.position is none { result.rank == @size }
+  claim if result.position is none { result.spot == @size }
   claim result.comparisons <= @size
   claim comparisons_made() == result.comparisons
 
@@ -124,10 +123,10 @@ fn Flat.search<K: Ordered>(self, keys: [K], key: K, hash: Hash) -> Search {
     if @tags[rank] != hash.tag { continue }
     comparisons += 1
     position = @positions[rank]
-    if is_same(keys[position], key) { return Search { position, rank, comparisons } }
+    if is_same(keys[position], key) { return Search { position, spot: rank, comparisons } }
   }
 
-  Search { position: none, rank: @size, comparisons }
+  Search { position: none, spot: @size, comparisons }
 }
 
 pub fn Flat.empty() -> Flat { Flat {} }

@@ -12,7 +12,7 @@ test "a bucket is a tree only while it's crowded, and finds its keys either way"
   }
 
   for removed, key in keys {
-    bucket.remove(hashes, bucket.search(keys, key, hashes[removed]).rank)
+    bucket.remove(hashes, bucket.search(keys, key, hashes[removed]).spot)
     expect_holds(bucket, keys, hashes, removed + 1, keys.size)
   }
 }

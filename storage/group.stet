@@ -10,7 +10,7 @@ import ./compare { comparisons_made, is_same }
 import ./roster {
   Lane, Roster, Slot, lane_count, lanes_share_the_used_slots, slot_count, slots_have_one_owner,
 }
-import ./tree { Position, Search }
+import ./search { Position, Search }
 
 pub type Group { tags: [u8; slot_count], roster: Roster, positions: [Position; slot_count] }
 
@@ -44,7 +44,7 @@ pub fn Group.has_room(self, lane: Lane) -> Bool {
   @free_slots() > 0 and @roster.size_of(lane) < flat_capacity
 }
 
-// An entry's rank is its slot, and a new one would take the first free slot.
+// The spot that it returns is the entry's slot, or the first free one if the key isn't here.
 pub inline fn Group.search<K: Equal>(self, lane: Lane, keys: [K], key: K, tag: u8) -> Search {
   proved require not @is_spilled(lane)
   proved require every p: Position { not @has(lane, p, tag) or p < keys.size }
@@ -53,10 +53,10 @@ pub inline fn Group.search<K: Equal>(self, lane: Lane, keys: [K], key: K, tag: u
   claim if result.position is some(position) {
     keys.get(position) == key
       and @has(lane, position, tag)
-      and @has_at(lane, result.rank, position, tag)
+      and @has_at(lane, result.spot, position, tag)
       and result.comparisons >= 1
   } else {
-    result.rank == slot_count - @free_slots()
+    result.spot == slot_count - @free_slots()
       and every position: Position { not @has(lane, position, tag) or keys.get(position) != key }
   }
 
@@ -82,12 +82,12 @@ pub inline fn Group.search<K: Equal>(self, lane: Lane, keys: [K], key: K, tag: u
     position = @positions[slot]
     proof found_at(self, lane, slot, position, tag)
     comparisons += 1
-    if is_same(key, keys[position]) { return Search { position, rank: slot, comparisons } }
+    if is_same(key, keys[position]) { return Search { position, spot: slot, comparisons } }
     prove masks.clear_first_set_bit(slots).count_ones() == slots.count_ones() - 1 by bits
     slots = masks.clear_first_set_bit(slots)
   }
 
-  Search { position: none, rank: @roster.used(), comparisons }
+  Search { position: none, spot: @roster.used(), comparisons }
 }
 
 pub fn Group.push(edit self, lane: Lane, position: Position, tag: u8) {

@@ -39,7 +39,7 @@ fn expect_holds(group: Group, keys: [u32], entries: [Entry]) {
   for slot, entry in entries {
     Entry { lane, tag, position } = entry
     comparisons = entries[..=slot].count(other => other.lane == lane and other.tag == tag)
-    expect group.search(lane, keys, position, tag) == Search { position, rank: slot, comparisons }
+    expect group.search(lane, keys, position, tag) == Search { position, spot: slot, comparisons }
     expect group.search(lane, keys, u32(keys.size), tag).position is none
   }
 }

@@ -12,7 +12,7 @@ import ./compare { comparisons_made }
 import ./group { Group }
 import ./room
 import ./roster { Lane, lane_count, slot_count }
-import ./tree { Position, Search }
+import ./search { Position, Search }
 
 // How many entries ahead a rebuild starts to load their groups.
 const prefetch_distance = 16
@@ -56,11 +56,11 @@ pub inline fn KeyIndex.search(self, key: K, hash: Hash) -> Search {
   claim if @fits(key, hash) {
     if result.position is some(position) {
       @keys.get(position) == key
-        and @has_at(@home(hash), result.rank, position)
+        and @has_at(@home(hash), result.spot, position)
         and result.comparisons >= 1
     } else {
       (every position: Position { not @is_linked(position) or @keys[position] != key })
-        and @belongs_at(@home(hash), result.rank, key)
+        and @belongs_at(@home(hash), result.spot, key)
     }
   }
 
@@ -164,9 +164,9 @@ pub inline fn KeyIndex.swap_remove(edit self, key: K, hash: Hash) -> Position? {
   }
 
   @groups.prefetch(@home(try @hashes.last()).group)
-  search = @search(key, hash)
-  position = try search.position
-  @unlink(@home(hash), search.rank, position)
+  found = @search(key, hash)
+  position = try found.position
+  @unlink(@home(hash), found.spot, position)
   @fill_gap(position)
   position
 }
@@ -285,8 +285,8 @@ fn KeyIndex.link_spilled(edit self, position: Position, hash: Hash) {
   prove @has_sound_spills()
 }
 
-inline fn KeyIndex.unlink(edit self, home: Home, rank: Size, position: Position) {
-  proved require @is_consistent() and @has_at(home, rank, position)
+inline fn KeyIndex.unlink(edit self, home: Home, spot: Size, position: Position) {
+  proved require @is_consistent() and @has_at(home, spot, position)
   claim @is_consistent() and @has_lists_of(old self)
   claim @crowded == old @crowded - crowding_relieved((old self).size_at(home))
   claim @tree_count() <= old @tree_count()
@@ -296,10 +296,10 @@ inline fn KeyIndex.unlink(edit self, home: Home, rank: Size, position: Position)
 
   if @is_spilled(home) {
     index = @spill_index(home)
-    @unlink_spilled(index, rank)
+    @unlink_spilled(index, spot)
     @unspill_if_it_fits(index)
   } else {
-    @groups[home.group].remove(home.lane, rank)
+    @groups[home.group].remove(home.lane, spot)
   }
 }
 
@@ -343,7 +343,7 @@ inline fn KeyIndex.fill_gap(edit self, position: Position) {
     home = @home(hash)
     if @is_spilled(home) {
       edit bucket = @spills[@spill_index(home)].bucket
-      bucket.set(bucket.search(@keys, @keys[last], hash).rank, position)
+      bucket.set(bucket.search(@keys, @keys[last], hash).spot, position)
     } else {
       @groups[home.group].move(home.lane, hash.tag, last, position)
     }
@@ -565,23 +565,23 @@ spec fn KeyIndex.is_linked(self, position: Position) -> Bool {
   }
 }
 
-// This is the entry that a search of this bucket gave this rank.
-pub spec fn KeyIndex.has_at(self, home: Home, rank: Size, position: Position) -> Bool {
+// The bucket keeps this entry at this spot.
+pub spec fn KeyIndex.has_at(self, home: Home, spot: Size, position: Position) -> Bool {
   if home.group >= @groups.size or position >= @hashes.size { return false }
   if @is_spilled(home) {
     return any spill in @spills {
-      spill.home == home and spill.bucket.positions().get(rank) == position
+      spill.home == home and spill.bucket.positions().get(spot) == position
     }
   }
 
   (group, tag) = (@groups[home.group], @hashes[position].tag)
-  group.has(home.lane, position, tag) and group.has_at(home.lane, rank, position, tag)
+  group.has(home.lane, position, tag) and group.has_at(home.lane, spot, position, tag)
 }
 
-// A key that isn't in this bucket would take this rank there.
-pub spec fn KeyIndex.belongs_at(self, home: Home, rank: Size, key: K) -> Bool {
-  if @spilled_bucket(home) is some(bucket) { return bucket.belongs_at(@keys, rank, key) }
-  @groups.get(home.group) is some(group) and rank == slot_count - group.free_slots()
+// A key that isn't in this bucket would take this spot there.
+pub spec fn KeyIndex.belongs_at(self, home: Home, spot: Size, key: K) -> Bool {
+  if @spilled_bucket(home) is some(bucket) { return bucket.belongs_at(@keys, spot, key) }
+  @groups.get(home.group) is some(group) and spot == slot_count - group.free_slots()
 }
 
 // The most comparisons that a search of this one bucket can take.

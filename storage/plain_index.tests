@@ -1,6 +1,6 @@
 // The plain version of KeyIndex, with a Bucket of its own for each place in the table.
 import ./bucket { Bucket, Flat, Hash }
-import ./tree { Position, Search }
+import ./search { Position, Search }
 
 pub data PlainIndex { keys: List<Int>, hashes: List<Hash>, buckets: List<Bucket> }
 
@@ -19,13 +19,13 @@ pub fn PlainIndex.push(edit self, key: Int, hash: Hash) {
 }
 
 pub fn PlainIndex.swap_remove(edit self, key: Int, hash: Hash) -> Position? {
-  search = @search(key, hash)
-  position = try search.position
-  @buckets[@home(hash)].remove(@hashes, search.rank)
+  found = @search(key, hash)
+  position = try found.position
+  @buckets[@home(hash)].remove(@hashes, found.spot)
 
   last = @keys.size - 1
   if position != last {
-    rank = @search(@keys[last], @hashes[last]).rank
+    rank = @search(@keys[last], @hashes[last]).spot
     @buckets[@home(@hashes[last])].set(rank, position)
   }
 

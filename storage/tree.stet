@@ -4,12 +4,10 @@
 // returns a rank, which counts the smaller keys, and every edit finds its place by that rank.
 
 import ./compare { comparisons_made, is_less, is_same }
+import ./search { Position, Search, lacks_key }
 
 // A smaller tree is likely to be in the cache already, so prefetching would only slow it down.
 const prefetch_threshold = 4096
-
-// Where an entry is in the map's lists of keys, hashes and values.
-pub type Position = u32
 
 pub type Tree = leaf | branch(Box<Node>)
 
@@ -24,9 +22,6 @@ pub type Node {
   size: Size,
 }
 
-// What a search found. `rank` is where the key is in the bucket, or else where it belongs.
-pub data Search { position: Position?, rank: Size, comparisons: Size }
-
 pub fn Tree.size(self) -> Size {
   if self is :branch(node) { node.size } else { 0 }
 }
@@ -38,8 +33,8 @@ pub fn Tree.height(self) -> Size {
 // Makes one comparison on each level, and tests for equality only once, at the bottom.
 pub fn Tree.search<K: Ordered>(self, keys: [K], key: K) -> Search {
   proved require @is_balanced() and are_in_order(keys, @positions())
-  claim result.rank <= @size()
-  claim every rank, position in @positions() { (keys[position] < key) == (rank < result.rank) }
+  claim result.spot <= @size()
+  claim every rank, position in @positions() { (keys[position] < key) == (rank < result.spot) }
   claim result.is_right(@positions(), keys, key)
   claim result.comparisons <= @height() + 1
   claim comparisons_made() == result.comparisons
@@ -73,9 +68,10 @@ pub fn Tree.search<K: Ordered>(self, keys: [K], key: K) -> Search {
     }
   }
 
-  position = candidate else return Search { position: none, rank, comparisons }
+  position = candidate else return Search { position: none, spot: rank, comparisons }
   comparisons += 1
-  Search { position: if is_same(keys[position], key) { position } else { none }, rank, comparisons }
+  found: Position? = if is_same(keys[position], key) { position } else { none }
+  Search { position: found, spot: rank, comparisons }
 }
 
 // Starts to load what a search would read if it came this way, while it waits for the key above.
@@ -151,7 +147,7 @@ pub fn Tree.add<K: Ordered>(edit self, keys: [K], position: Position) {
   claim has_gained(old @positions(), @positions(), position)
 
   proof pigeonhole_in_range(@positions(), each => Int(each), 0, 1 << 32)
-  @insert(@search(keys, keys[position]).rank, position)
+  @insert(@search(keys, keys[position]).spot, position)
 }
 
 pub fn Tree.remove(edit self, rank: Size) -> Position {
@@ -286,23 +282,10 @@ pub spec fn is_new_key<K: Ordered>(keys: [K], positions: [Position], position: P
   position < keys.size and lacks_key(keys, positions, keys[position])
 }
 
-pub spec fn lacks_key<K: Ordered>(keys: [K], positions: [Position], key: K) -> Bool {
-  every position in positions { position < keys.size and keys[position] != key }
-}
-
 // `after` has all that `before` has, and `position`, in any order.
 pub spec fn has_gained(before: [Position], after: [Position], position: Position) -> Bool {
   after.size == before.size + 1
     and every other: Position { after.has(other) == (other == position or before.has(other)) }
-}
-
-// The search found the key if it's at one of these positions, and nothing otherwise.
-pub spec fn Search.is_right<K: Ordered>(self, positions: [Position], keys: [K], key: K) -> Bool {
-  position = @position else return lacks_key(keys, positions, key)
-  positions.get(@rank) == position
-    and position < keys.size
-    and keys[position] == key
-    and @comparisons >= 1
 }
 
 // A balanced tree's height is logarithmic in its size.

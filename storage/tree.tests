@@ -44,11 +44,11 @@ test "a tree edits like a list, and stays balanced" (steps: List<Step>) {
 test "a search finds a key, or the rank where it belongs" {
   keys = [30, 10, 20]
   var tree = Tree.leaf
-  expect tree.search(keys, 10) == Search { position: none, rank: 0, comparisons: 0 }
-  for position, key in keys { tree.insert(tree.search(keys, key).rank, u32(position)) }
+  expect tree.search(keys, 10) == Search { position: none, spot: 0, comparisons: 0 }
+  for position, key in keys { tree.insert(tree.search(keys, key).spot, u32(position)) }
   expect listed(tree) == [1, 2, 0]
-  expect tree.search(keys, 10) == Search { position: 1, rank: 0, comparisons: 3 }
-  expect tree.search(keys, 20) == Search { position: 2, rank: 1, comparisons: 3 }
-  expect tree.search(keys, 25) == Search { position: none, rank: 2, comparisons: 3 }
-  expect tree.search(keys, 35) == Search { position: none, rank: 3, comparisons: 2 }
+  expect tree.search(keys, 10) == Search { position: 1, spot: 0, comparisons: 3 }
+  expect tree.search(keys, 20) == Search { position: 2, spot: 1, comparisons: 3 }
+  expect tree.search(keys, 25) == Search { position: none, spot: 2, comparisons: 3 }
+  expect tree.search(keys, 35) == Search { position: none, spot: 3, comparisons: 2 }
 }
