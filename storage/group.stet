@@ -1,8 +1,9 @@
 // Four buckets that share the twelve slots of one 64-byte cache line.
 //
 // A bucket that doesn't fit *spills*. Its entries are then kept elsewhere, and in their place it
-// has one entry, with tag 0, whose position says where. Either way its entries stay in the order
-// that they came, so spilling changes neither a search's comparisons nor the shape of a later tree.
+// has one entry, its *marker*, whose position is the index of that spill. Either way its entries
+// stay in the order that they came, so spilling changes neither a search's comparisons nor the
+// shape of a later tree.
 
 import masks
 import ./bucket { Flat, flat_capacity }
@@ -11,6 +12,10 @@ import ./roster {
   Lane, Roster, Slot, lane_count, lanes_share_the_used_slots, slot_count, slots_have_one_owner,
 }
 import ./search { Position, Search }
+
+// Any tag would do for a marker, since it's the roster that says which lanes have spilled, and
+// those are never searched.
+const marker_tag: u8 = 0
 
 pub type Group { tags: [u8; slot_count], roster: Roster, positions: [Position; slot_count] }
 
@@ -43,6 +48,9 @@ pub fn Group.free_slots(self) -> Int { slot_count - @roster.used() }
 pub fn Group.has_room(self, lane: Lane) -> Bool {
   @free_slots() > 0 and @roster.size_of(lane) < flat_capacity
 }
+
+// A bucket that comes back can also use the slot of its marker.
+pub fn Group.has_room_to_unspill(self, flat: Flat) -> Bool { flat.size <= @free_slots() + 1 }
 
 // The spot that it returns is the entry's slot, or the first free one if the key isn't here.
 pub inline fn Group.search<K: Equal>(self, lane: Lane, keys: [K], key: K, tag: u8) -> Search {
@@ -146,6 +154,13 @@ pub fn Group.move(edit self, lane: Lane, tag: u8, from: Position, to: Position) 
   proof entries_are_in_slots(self)
 }
 
+// Records that a spilled bucket has moved to another index.
+pub inline fn Group.move_marker(edit self, lane: Lane, from: u32, to: u32) {
+  proved require @is_well_formed() and @has_marker(lane, from) and @lacks(lane, to)
+
+  @move(lane, marker_tag, from, to)
+}
+
 // Where a spilled bucket is kept.
 pub fn Group.spill_index(self, lane: Lane) -> u32 {
   proved require @is_well_formed() and @is_spilled(lane)
@@ -179,7 +194,7 @@ pub fn Group.spill(edit self, lane: Lane, index: u32) -> Flat {
   proved require @is_well_formed() and @packed_size(lane) >= 1
   claim @is_well_formed() and @is_spilled(lane) and @differs_only_in(lane, old self)
   claim result.size == (old self).packed_size(lane) and @has_spilled(lane, old self)
-  claim every p: Position, t: u8 { @has(lane, p, t) == (p == index and t == 0) }
+  claim every p: Position, t: u8 { @has(lane, p, t) == (p == index and t == marker_tag) }
   claim every p: Position, t: u8 { result.has(p, t) == (old self).has(lane, p, t) }
   claim result.has_no_repeats()
 
@@ -202,14 +217,14 @@ pub fn Group.spill(edit self, lane: Lane, index: u32) -> Flat {
   }
 
   prove @is_empty(lane) by { entries_are_in_slots(self) }
-  @push(lane, index, 0)
+  @push(lane, index, marker_tag)
   @toggle_spilled(lane)
   flat
 }
 
 // Takes back a spilled bucket's entries.
 pub fn Group.unspill(edit self, lane: Lane, flat: Flat) {
-  require flat.size <= @free_slots() + 1
+  require @has_room_to_unspill(flat)
   proved require @is_well_formed() and @is_spilled(lane) and flat.has_no_repeats()
   proved require every p: Position { @lacks(lane, p) or p == @spill_index(lane) }
   claim @is_well_formed() and not @is_spilled(lane) and @differs_only_in(lane, old self)
@@ -304,6 +319,10 @@ spec fn Group.slot_of(self, lane: Lane, position: Position, tag: u8) -> Int {
   range_list(0, slot_count).find_where(slot => @has_at(lane, slot, position, tag)) else 0
 }
 
+pub spec fn Group.has_marker(self, lane: Lane, index: u32) -> Bool {
+  @is_spilled(lane) and @has(lane, index, marker_tag)
+}
+
 pub spec fn Group.lacks(self, lane: Lane, position: Position) -> Bool {
   every tag: u8 { not @has(lane, position, tag) }
 }
@@ -323,7 +342,7 @@ pub spec fn Group.has_resized(self, lane: Lane, gain: Int, before: Group) -> Boo
   }
 }
 
-// This lane has just spilled, and has given back all of its slots but one.
+// This lane has just spilled, and has given back all of its slots but one for its marker.
 pub spec fn Group.has_spilled(self, lane: Lane, before: Group) -> Bool {
   @has_resized(lane, 1 - before.packed_size(lane), before)
     and every l: Lane { @is_spilled(l) == (l == lane or before.is_spilled(l)) }

@@ -163,7 +163,10 @@ pub inline fn KeyIndex.swap_remove(edit self, key: K, hash: Hash) -> Position? {
     not @keys.has(key) and identical(self, old self)
   }
 
-  @groups.prefetch(@home(try @hashes.last()).group)
+  if @hashes.is_empty() { return none }
+
+  // `fill_gap` will need the last key's group, so that starts to load during the search.
+  @groups.prefetch(@home(@hashes[@hashes.size - 1]).group)
   found = @search(key, hash)
   position = try found.position
   @unlink(@home(hash), found.spot, position)
@@ -238,13 +241,16 @@ inline fn KeyIndex.link(edit self, position: Position, hash: Hash) {
   }
 
   home = @home(hash)
-  if not @is_spilled(home) and @has_room(home) { return @link_packed(position, hash) }
-
   if not @is_spilled(home) {
-    @spill(Home { ..home, lane: @groups[home.group].lane_to_spill(home.lane) })
+    if @has_room(home) { return @link_packed(position, hash) }
+
+    // The lane that spills may be another one in the group, which then leaves a slot for this one.
+    lane = @groups[home.group].lane_to_spill(home.lane)
+    @spill(Home { ..home, lane })
+    if lane != home.lane { return @link_packed(position, hash) }
   }
 
-  if @is_spilled(home) { @link_spilled(position, hash) } else { @link_packed(position, hash) }
+  @link_spilled(position, hash)
 }
 
 fn KeyIndex.link_packed(edit self, position: Position, hash: Hash) {
@@ -421,7 +427,7 @@ fn KeyIndex.unspill_if_it_fits(edit self, index: u32) {
 
   home = @spills[index].home
   :flat(flat) = @spills[index].bucket else return
-  if flat.size > @groups[home.group].free_slots() + 1 { return }
+  if not @groups[home.group].has_room_to_unspill(flat) { return }
   spec before = self
   spec entries = flat
   proof flat_lists_its_entries(flat)
@@ -435,7 +441,7 @@ fn KeyIndex.unspill_if_it_fits(edit self, index: u32) {
   @groups[home.group].unspill(home.lane, flat)
   _ = @spills.swap_remove(index)
   if @spills.get(index) is some(moved) {
-    @groups[moved.home.group].move(moved.home.lane, 0, u32(@spills.size), index)
+    @groups[moved.home.group].move_marker(moved.home.lane, u32(@spills.size), index)
   }
 
   // Only this lane has other entries than before. The last spill has just changed its index.
@@ -516,7 +522,7 @@ spec fn KeyIndex.has_sound_lists(self) -> Bool {
   }
 }
 
-// Each lane has only the entries that belong there, or else the index of its own spill.
+// Each lane has only the entries that belong there, or else the marker of its own spill.
 spec fn KeyIndex.has_sound_groups(self) -> Bool {
   every at, group in @groups {
     group.is_well_formed() and every lane: Lane, position: Position, tag: u8 {
@@ -534,13 +540,12 @@ spec fn KeyIndex.has_sound_groups(self) -> Bool {
 }
 
 // Each spill has only the entries that belong there, and is the only one for its lane, which has
-// its index.
+// its marker.
 spec fn KeyIndex.has_sound_spills(self) -> Bool {
   every index, spill in @spills {
     spill.home.group < @groups.size
-      and @is_spilled(spill.home)
       and index < 1 << 32
-      and @groups[spill.home.group].has(spill.home.lane, Position(index), 0)
+      and @groups[spill.home.group].has_marker(spill.home.lane, u32(index))
       and spill.bucket.is_sound(@keys)
       and spill.bucket.has_tags_of(@hashes)
       and (every position in spill.bucket.positions() {
