@@ -1,4 +1,7 @@
 // The seeds that a map has been given, and how often a new one has failed to help.
+//
+// A seed that has been *given* is first *spare*, then *in use*, and then *retired*. The map's first
+// seed is never spare, and one that's discarded is retired without being used.
 
 import ./policy { Reseeding }
 
@@ -6,12 +9,12 @@ pub type Seeds {
   spare: Deque<u64>,
   // Trying a seed twice would count as fresh evidence against the hash function, so repeats are
   // turned away.
-  seen: Set<u64>,
+  given: Set<u64>,
   failures: Size,
   max_failures: Size,
 }
   claim every seed in @spare.items() {
-    @seen.has(seed) and @spare.items().count(each => each == seed) == 1
+    @given.has(seed) and @spare.items().count(each => each == seed) == 1
   }
 
 // The map has been given this seed before. It's left out here, since failures end up in logs.
@@ -37,7 +40,7 @@ pub CannotChangeSeed is Shown {
 }
 
 pub fn Seeds.new(first: u64, max_failures: Size) -> Seeds {
-  Seeds { spare: Deque(), seen: Set.of([first]), failures: 0, max_failures }
+  Seeds { spare: Deque(), given: Set.of([first]), failures: 0, max_failures }
 }
 
 pub fn Seeds.reseeding(self) -> Reseeding {
@@ -45,8 +48,8 @@ pub fn Seeds.reseeding(self) -> Reseeding {
 }
 
 pub fn Seeds.add(edit self, seed: u64) fails RepeatedSeed {
-  if @seen.has(seed) { fail RepeatedSeed {} }
-  @seen.add(seed)
+  if @given.has(seed) { fail RepeatedSeed {} }
+  @given.add(seed)
   @spare.push_back(seed)
 }
 
@@ -57,7 +60,7 @@ pub fn Seeds.take_spare(edit self) -> u64 {
   @spare.pop_front() else never
 }
 
-// They stay in `seen`, so they can't be added again.
+// They stay in `given`, so they can't be added again.
 pub fn Seeds.discard_spares(edit self) { @spare.clear() }
 
 pub fn Seeds.count_failure(edit self) { @failures += 1 }
@@ -65,7 +68,4 @@ pub fn Seeds.count_failure(edit self) { @failures += 1 }
 // The spare seeds, oldest first.
 pub spec fn Seeds.spares(self) -> [u64] { @spare.items() }
 
-pub spec fn Seeds.has_seen(self, seed: u64) -> Bool { @seen.has(seed) }
-
-// The seed has been used or discarded.
-pub spec fn Seeds.has_spent(self, seed: u64) -> Bool { @has_seen(seed) and not @spares().has(seed) }
+pub spec fn Seeds.was_given(self, seed: u64) -> Bool { @given.has(seed) }

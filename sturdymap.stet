@@ -20,7 +20,7 @@ import ./seeded_siphash
 import ./seeds { Seeds }
 import ./storage/bucket { Hash, flat_capacity, is_logarithmic }
 import ./storage/compare { comparisons_made }
-import ./storage/key_index { KeyIndex, is_swap_removal }
+import ./storage/key_index { KeyIndex, crowding_step, is_swap_removal }
 import ./storage/room
 import ./storage/search { Position }
 
@@ -52,7 +52,7 @@ pub type SturdyMap<K: Key + Ordered + Owned, V: Owned> {
   claim @index.is_valid() and @values.size == @index.keys.size
   claim every position, key in @index.keys { @index.hashes.get(position) == @hasher.hash(key) }
   claim @seeds.reseeding().failures <= @seeds.reseeding().max_failures
-  claim @seeds.has_spent(@hasher.seed)
+  claim @seeds.was_given(@hasher.seed) and not @seeds.spares().has(@hasher.seed)
   // proved.stet claims the same of `get` and `get_or_insert`, here and below.
   claim every pub method except [get, get_or_insert] { @revives_no_seed(old self) }
   // These take a lost spare for a reseed, so `discard_spare_seeds` claims instead that nothing else
@@ -319,7 +319,7 @@ fn SturdyMap.add(edit self, take key: K, hash: Hash, take value: V) {
 
   spec before = self
   spec measured = @measures_with(key)
-  spec joined = @bucket_size_with(key)
+  spec joined = @bucket_size_of(key) + 1
   @index.push(key, hash)
   @values.push(value)
 
@@ -420,14 +420,14 @@ pub spec fn SturdyMap.has_entries_of(self, before: SturdyMap<K, V>) -> Bool {
 // The seed that the map hashes by.
 pub spec fn SturdyMap.seed(self) -> u64 { @hasher.seed }
 
-pub spec fn SturdyMap.was_given(self, seed: u64) -> Bool { @seeds.has_seen(seed) }
+pub spec fn SturdyMap.was_given(self, seed: u64) -> Bool { @seeds.was_given(seed) }
 
-// The seed isn't in use or spare, and `add_seed` would refuse it.
+// The seed has been discarded or replaced.
 pub spec fn SturdyMap.has_retired(self, seed: u64) -> Bool {
-  @seeds.has_spent(seed) and seed != @seed()
+  @was_given(seed) and not @seeds.spares().has(seed) and seed != @seed()
 }
 
-// A seed that has been discarded or replaced never comes back.
+// A retired seed never comes back.
 pub spec fn SturdyMap.revives_no_seed(self, before: SturdyMap<K, V>) -> Bool {
   every seed: u64 { not before.has_retired(seed) or @has_retired(seed) }
 }
@@ -611,22 +611,24 @@ pub spec fn SturdyMap.measures(self) -> Measures {
 
 // What the map would measure if it took a new key, and applied no remedy.
 pub spec fn SturdyMap.measures_with(self, key: K) -> Measures {
-  (now, size) = (@measures(), @bucket_size_with(key))
+  (now, size) = (@measures(), @bucket_size_of(key) + 1)
   Measures {
     entries: now.entries + 1,
     buckets: now.buckets,
-    crowded: now.crowded + (if size == 9 { 9 } else { Int(size > 9) }),
+    crowded: now.crowded + crowding_step(size),
     is_flooded: now.is_flooded or size > 64,
   }
 }
 
 // The crowded entries that would be left if the map lost a key that it has, and didn't shrink.
 pub spec fn SturdyMap.crowded_without(self, key: K) -> Int {
-  size = @index.size_for(@hasher.hash(key))
-  @load().crowded - (if size == 9 { 9 } else { Int(size > 9) })
+  @load().crowded - crowding_step(@bucket_size_of(key))
 }
 
-spec fn SturdyMap.bucket_size_with(self, key: K) -> Int { @index.size_for(@hasher.hash(key)) + 1 }
+// How many entries there are in the bucket that this key leads to.
+spec fn SturdyMap.bucket_size_of(self, key: K) -> Int {
+  @index.bucket_size_at(@index.home(@hasher.hash(key)))
+}
 
 spec fn SturdyMap.key_added_since(self, before: SturdyMap<K, V>) -> K? {
   @keys().get(before.size())
@@ -649,7 +651,7 @@ spec fn SturdyMap.has_largest_bucket(self, size: Int) -> Bool {
 }
 
 spec fn SturdyMap.has_largest_bucket_with(self, key: K, size: Int) -> Bool {
-  joined = @bucket_size_with(key)
+  joined = @bucket_size_of(key) + 1
   not @has_bucket_above(size)
     and (size == joined or (size > joined and @has_bucket_above(size - 1)))
 }

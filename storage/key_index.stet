@@ -53,7 +53,7 @@ pub fn KeyIndex.tree_count(self) -> Size { @spills.count(spill => spill.bucket i
 
 pub inline fn KeyIndex.search(self, key: K, hash: Hash) -> Search {
   proved require @is_consistent()
-  claim if @fits(key, hash) {
+  claim if @agrees_on_hash(key, hash) {
     if result.position is some(position) {
       @keys.get(position) == key
         and @has_at(@home(hash), result.spot, position)
@@ -64,7 +64,10 @@ pub inline fn KeyIndex.search(self, key: K, hash: Hash) -> Search {
     }
   }
 
-  claim if @is_valid() and @fits(key, hash) { (result.position is not none) == @keys.has(key) }
+  claim if @is_valid() and @agrees_on_hash(key, hash) {
+    (result.position is not none) == @keys.has(key)
+  }
+
   claim result.comparisons <= @max_comparisons_at(@home(hash))
   claim every limit: Int {
     if @is_searched_within(limit) { result.comparisons <= limit }
@@ -87,7 +90,7 @@ pub inline fn KeyIndex.search(self, key: K, hash: Hash) -> Search {
 // The number of entries in the bucket that a hash leads to.
 pub fn KeyIndex.bucket_size(self, hash: Hash) -> Size {
   proved require @is_consistent()
-  claim result == @size_at(@home(hash))
+  claim result == @bucket_size_at(@home(hash))
 
   home = @home(hash)
   group = @groups[home.group]
@@ -136,7 +139,7 @@ pub inline fn KeyIndex.push(edit self, take key: K, hash: Hash) {
   claim @has_one_more_at(@home(hash), old self)
   claim every limit: Int {
     @has_bucket_above(limit)
-      == ((old self).has_bucket_above(limit) or @size_at(@home(hash)) > limit)
+      == ((old self).has_bucket_above(limit) or @bucket_size_at(@home(hash)) > limit)
   }
 
   position = Position.of(@keys.size) else too_many_entries()
@@ -151,14 +154,14 @@ fn too_many_entries() -> never { panic("a map can't hold more than 2^32 entries"
 
 // Removes a key and returns its position, which the last key then takes.
 pub inline fn KeyIndex.swap_remove(edit self, key: K, hash: Hash) -> Position? {
-  proved require @is_valid() and @fits(key, hash)
+  proved require @is_valid() and @agrees_on_hash(key, hash)
   claim @is_valid() and @groups.size == old @groups.size
   claim @tree_count() <= old @tree_count()
   claim if result is some(position) {
     (old @keys).get(position) == key
       and is_swap_removal(old @keys, @keys, position)
       and is_swap_removal(old @hashes, @hashes, position)
-      and @crowded == old @crowded - crowding_relieved((old self).size_for(hash))
+      and @crowded == old @crowded - crowding_step((old self).bucket_size_at(@home(hash)))
   } else {
     not @keys.has(key) and identical(self, old self)
   }
@@ -294,7 +297,7 @@ fn KeyIndex.link_spilled(edit self, position: Position, hash: Hash) {
 inline fn KeyIndex.unlink(edit self, home: Home, spot: Size, position: Position) {
   proved require @is_consistent() and @has_at(home, spot, position)
   claim @is_consistent() and @has_lists_of(old self)
-  claim @crowded == old @crowded - crowding_relieved((old self).size_at(home))
+  claim @crowded == old @crowded - crowding_step((old self).bucket_size_at(home))
   claim @tree_count() <= old @tree_count()
   claim every other: Position {
     @is_linked(other) == (other != position and (old self).is_linked(other))
@@ -312,7 +315,7 @@ inline fn KeyIndex.unlink(edit self, home: Home, spot: Size, position: Position)
 fn KeyIndex.unlink_spilled(edit self, index: u32, rank: Size) {
   proved require @is_consistent() and index < @spills.size and rank < @spills[index].bucket.size()
   claim @is_consistent() and @has_lists_of(old self) and @spills.size == old @spills.size
-  claim @crowded == old @crowded - crowding_relieved((old @spills)[index].bucket.size())
+  claim @crowded == old @crowded - crowding_step((old @spills)[index].bucket.size())
   claim @tree_count() <= old @tree_count()
   claim every other: Position {
     @is_linked(other)
@@ -390,7 +393,7 @@ fn KeyIndex.spill(edit self, home: Home) {
   claim @is_consistent() and @has_lists_of(old self)
   claim @groups[home.group].has_spilled(home.lane, (old @groups)[home.group])
   claim @crowded == old @crowded and @tree_count() == old @tree_count()
-  claim every other: Home { @size_at(other) == (old self).size_at(other) }
+  claim every other: Home { @bucket_size_at(other) == (old self).bucket_size_at(other) }
   claim every position: Position { @is_linked(position) == (old self).is_linked(position) }
 
   spec before = self
@@ -473,7 +476,7 @@ fn KeyIndex.unspill_if_it_fits(edit self, index: u32) {
   prove @has_sound_groups()
 }
 
-fn KeyIndex.home(self, hash: Hash) -> Home {
+pub fn KeyIndex.home(self, hash: Hash) -> Home {
   proved require @groups.size > 0
   claim result.group < @groups.size
 
@@ -595,28 +598,24 @@ pub spec fn KeyIndex.max_comparisons_at(self, home: Home) -> Int {
   @groups.get(home.group)?.packed_size(home.lane) else 0
 }
 
-pub spec fn KeyIndex.size_for(self, hash: Hash) -> Int {
-  if @groups.size > 0 { @size_at(@home(hash)) } else { 0 }
-}
-
 // How many entries a bucket has, whether it's packed or spilled.
-pub spec fn KeyIndex.size_at(self, home: Home) -> Int {
+pub spec fn KeyIndex.bucket_size_at(self, home: Home) -> Int {
   if @spilled_bucket(home) is some(bucket) { return bucket.size() }
   @groups.get(home.group)?.packed_size(home.lane) else 0
 }
 
 // This bucket has gained an entry, and no other has changed its size. A ninth entry makes a tree.
 pub spec fn KeyIndex.has_one_more_at(self, home: Home, before: KeyIndex<K>) -> Bool {
-  size = before.size_at(home) + 1
+  size = before.bucket_size_at(home) + 1
   (every other: Home {
-    @size_at(other) == before.size_at(other) + Int(other == home)
+    @bucket_size_at(other) == before.bucket_size_at(other) + Int(other == home)
   })
-    and @crowded == before.crowded + (if size == 9 { 9 } else { Int(size > 9) })
+    and @crowded == before.crowded + crowding_step(size)
     and @tree_count() == before.tree_count() + Int(size == 9)
 }
 
-// How many fewer entries are crowded once a bucket of this size has lost one.
-pub spec fn crowding_relieved(size: Int) -> Int {
+// How many more entries are crowded with a bucket at this size than with one entry fewer in it.
+pub spec fn crowding_step(size: Int) -> Int {
   if size == 9 { 9 } else { Int(size > 9) }
 }
 
@@ -649,7 +648,7 @@ pub spec fn KeyIndex.is_searched_within(self, limit: Int) -> Bool {
 }
 
 // If the key is here, this is its hash.
-pub spec fn KeyIndex.fits(self, key: K, hash: Hash) -> Bool {
+pub spec fn KeyIndex.agrees_on_hash(self, key: K, hash: Hash) -> Bool {
   every position, stored in @keys { stored != key or @hashes.get(position) == hash }
 }
 
@@ -715,13 +714,13 @@ proof fn spilled_positions_differ<K: Key + Ordered + Owned>(index: KeyIndex<K>, 
 proof fn has_bucket_above_by_size<K: Key + Ordered + Owned>(index: KeyIndex<K>) {
   require index.is_consistent()
   claim every limit: Int {
-    index.has_bucket_above(limit) == any home: Home { index.size_at(home) > limit }
+    index.has_bucket_above(limit) == any home: Home { index.bucket_size_at(home) > limit }
   }
 
-  prove every spill in index.spills { index.size_at(spill.home) == spill.bucket.size() }
+  prove every spill in index.spills { index.bucket_size_at(spill.home) == spill.bucket.size() }
   prove every at, group in index.groups {
     every lane: Lane {
-      index.size_at(Home { group: u32(at), lane }) >= group.packed_size(lane)
+      index.bucket_size_at(Home { group: u32(at), lane }) >= group.packed_size(lane)
     }
   }
 }
