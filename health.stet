@@ -1,7 +1,8 @@
 // The health report. It holds only counts, and never a key, a hash or a seed, so it's safe to log.
 
 import ./history { Decision, Totals }
-import ./policy { Cause, Load, Reseeding }
+import ./policy { Cause, Load }
+import ./seeds { Reseeding }
 
 pub data Health {
   load: Load,

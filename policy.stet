@@ -1,5 +1,6 @@
 // Works out why a table is crowded or the wrong size, and so which remedy it needs.
 
+import ./seeds { Reseeding }
 import ./storage/bucket { flood_threshold }
 
 // A table with more entries than this for each bucket is full.
@@ -56,9 +57,6 @@ pub Load is Shown {
   }
 }
 
-// What a map has left for reseeding.
-pub data Reseeding { spare_seeds: Size, failures: Size, max_failures: Size }
-
 pub fn Load.is_full(self) -> Bool { @entries > @buckets * max_load }
 
 pub fn Load.is_mostly_empty(self) -> Bool { @buckets > @entries * max_buckets_per_entry }
@@ -86,12 +84,20 @@ pub fn table_of_at_least(least: Size) -> Size {
 // table, where one such bucket is a large share.
 fn Load.tolerance(self) -> Size { 16 + @entries / 16 }
 
-// Whether a reseed that left this load has helped. It has to get within half of each limit on
-// chance, so that one that only just gets under a limit still counts as a failure. One that was
-// asked for gets the whole tolerance, since it may come so often that chance would exceed half.
-pub fn Load.is_well_spread(self, largest_bucket: Size, cause: Cause) -> Bool {
-  max_crowded = if cause == :requested { @tolerance() } else { @tolerance() / 2 }
-  @crowded <= max_crowded and largest_bucket <= flood_threshold / 2
+// The most crowded entries that a reseed may leave.
+fn max_crowded_after_reseed(cause: Cause, after: Load) -> Size {
+  if cause == :requested {
+    // These may come so often that chance alone would break a lower limit.
+    after.tolerance()
+  } else {
+    // The map's own is meant to cure the crowding, so it has to get well under the tolerance.
+    after.tolerance() / 2
+  }
+}
+
+// Whether a reseed has helped, going by the load and the largest bucket that it left.
+pub fn reseed_helped(cause: Cause, after: Load, largest_bucket: Size) -> Bool {
+  after.crowded <= max_crowded_after_reseed(cause, after) and largest_bucket <= flood_threshold / 2
 }
 
 // Returns none if there's nothing to remedy.
@@ -99,9 +105,10 @@ pub fn diagnose(load: Load, flooded_buckets: Size, reseeding: Reseeding) -> Caus
   if load.is_full() { return :full_table }
   if load.crowded == 0 { return none }
   if load.crowded <= load.tolerance() and flooded_buckets == 0 { return :chance }
-  if reseeding.failures < reseeding.max_failures and reseeding.spare_seeds > 0 {
-    return :unlucky_seed
+  refusal = reseeding.refusal() else return :unlucky_seed
+  if refusal is :reseeding_stopped(_) and reseeding.failures > 0 {
+    :weak_hash
+  } else {
+    :undetermined
   }
-
-  if reseeding.failures >= reseeding.max_failures > 0 { :weak_hash } else { :undetermined }
 }

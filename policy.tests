@@ -44,11 +44,11 @@ test cause_with_a_bucket_of_65 {
 }
 
 test "a reseed has helped only if it leaves half the tolerated crowding" {
-  expect Load { entries: 160, buckets: 128, crowded: 13 }.is_well_spread(13, :unlucky_seed)
-  expect not Load { entries: 160, buckets: 128, crowded: 14 }.is_well_spread(14, :unlucky_seed)
+  expect reseed_helped(:unlucky_seed, Load { entries: 160, buckets: 128, crowded: 13 }, 13)
+  expect not reseed_helped(:unlucky_seed, Load { entries: 160, buckets: 128, crowded: 14 }, 14)
 }
 
 test "one that was asked for may leave all of it" {
-  expect Load { entries: 160, buckets: 128, crowded: 26 }.is_well_spread(26, :requested)
-  expect not Load { entries: 160, buckets: 128, crowded: 27 }.is_well_spread(27, :requested)
+  expect reseed_helped(:requested, Load { entries: 160, buckets: 128, crowded: 26 }, 26)
+  expect not reseed_helped(:requested, Load { entries: 160, buckets: 128, crowded: 27 }, 27)
 }

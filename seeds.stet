@@ -3,8 +3,6 @@
 // A seed that has been *given* is first *spare*, then *in use*, and then *retired*. The map's first
 // seed is never spare, and one that's discarded is retired without being used.
 
-import ./policy { Reseeding }
-
 pub type Seeds {
   spare: Deque<u64>,
   // Trying a seed twice would count as fresh evidence against the hash function, so repeats are
@@ -37,6 +35,15 @@ pub CannotChangeSeed is Shown {
 
     "can't change the seed, since {reason}"
   }
+}
+
+// What a map has left for reseeding.
+pub data Reseeding { spare_seeds: Size, failures: Size, max_failures: Size }
+
+// Why no new seed may be tried, or none if one may.
+internal fn Reseeding.refusal(self) -> CannotChangeSeed? {
+  if @failures >= @max_failures { return :reseeding_stopped(@max_failures) }
+  if @spare_seeds == 0 { :no_spare_seed } else { none }
 }
 
 pub fn Seeds.new(first: u64, max_failures: Size) -> Seeds {

@@ -14,7 +14,7 @@ pub module
 import ./hasher { Hasher }
 import ./health
 import ./history { History }
-import ./policy { diagnose, table_of_at_least }
+import ./policy { diagnose, reseed_helped, table_of_at_least }
 import ./reservation { Reservation }
 import ./seeded_siphash
 import ./seeds { Seeds }
@@ -33,7 +33,7 @@ pub type Totals = history.Totals
 pub type Cause = policy.Cause
 pub type Remedy = policy.Remedy
 pub type Load = policy.Load
-pub type Reseeding = policy.Reseeding
+pub type Reseeding = seeds.Reseeding
 
 pub type RepeatedSeed = seeds.RepeatedSeed
 pub type CannotChangeSeed = seeds.CannotChangeSeed
@@ -132,12 +132,8 @@ pub fn SturdyMap.change_seed(edit self) fails CannotChangeSeed {
     @reseeding().failures == was.failures
   }
 
-  Reseeding { spare_seeds, failures, max_failures } = @reseeding()
-  if failures >= max_failures { fail :reseeding_stopped(max_failures) }
-  if spare_seeds == 0 { fail :no_spare_seed }
-
-  load = @load()
-  @history.record(Decision { cause: :requested, load, outcome: @reseed(:requested) })
+  if @reseeding().refusal() is some(reason) { fail reason }
+  @reseed(:requested)
 }
 
 // Reserves room for this many entries in all, in place of any earlier reservation. The table won't
@@ -159,11 +155,7 @@ pub fn SturdyMap.reserve(edit self, entries: Int) fails InvalidReservation {
   }
 
   wanted = Reservation.new(entries)
-  load = @load()
-  if load.buckets < wanted.floor {
-    @history.record(Decision { cause: :reserved, load, outcome: @grow_to(wanted.floor) })
-  }
-
+  if @load().buckets < wanted.floor { @grow_to(wanted.floor, :reserved) }
   @reservation = wanted
   if @should_shrink() { @shrink() }
   @index.set_aside_room(wanted.entries)
@@ -335,29 +327,31 @@ fn SturdyMap.add(edit self, take key: K, hash: Hash, take value: V) {
   prove @key_added_since(before) == old key
 
   cause = @diagnosis() else return
-  load = @load()
   match cause.remedy {
-    :grow => @history.record(Decision { cause, load, outcome: @grow_to(2 * load.buckets) })
-    :reseed => @history.record(Decision { cause, load, outcome: @reseed(cause) })
+    :grow => @grow_to(2 * @load().buckets, cause)
+    :reseed => @reseed(cause)
     // A bucket makes itself a tree as it overflows, so that no diagnosis can leave a lookup slow.
     :treeify => if @index.bucket_size(hash) == flat_capacity + 1 {
-      @history.record_tree(cause, load)
+      @history.record_tree(cause, @load())
     }
     :shrink => never
   }
 }
 
-fn SturdyMap.grow_to(edit self, buckets: Size) -> Outcome {
-  proved require @load().buckets < buckets < 1 << 32 and buckets % 4 == 0
-  claim @has_entries_of(old self)
-
-  @index.resize(buckets)
-  :grew(@load())
-}
-
 inline fn SturdyMap.should_shrink(self) -> Bool {
   load = @load()
   load.is_mostly_empty() and load.buckets > @reservation.floor
+}
+
+// `grow_to`, `shrink` and `reseed` each rebuild the table, and add their own line to the history.
+
+fn SturdyMap.grow_to(edit self, buckets: Size, cause: Cause) {
+  proved require @load().buckets < buckets < 1 << 32 and buckets % 4 == 0
+  claim @has_entries_of(old self)
+
+  load = @load()
+  @index.resize(buckets)
+  @history.record(Decision { cause, load, outcome: :grew(@load()) })
 }
 
 fn SturdyMap.shrink(edit self) {
@@ -375,20 +369,21 @@ fn SturdyMap.shrink(edit self) {
 }
 
 // A seed that doesn't help is still kept, since the old one may be known to an attacker.
-fn SturdyMap.reseed(edit self, cause: Cause) -> Outcome {
-  proved require @reseeding().spare_seeds > 0 and @reseeding().failures < @reseeding().max_failures
+fn SturdyMap.reseed(edit self, cause: Cause) {
+  proved require @reseeding().refusal() is none
   claim @has_entries_of(old self)
-  claim result is :reseeded(_, _, largest)
+  claim @history.decisions.last()?.outcome is some(:reseeded(_, _, largest))
     and (old self).has_largest_bucket(largest.before)
     and @has_largest_bucket(largest.after)
 
+  load = @load()
   before = @index.largest_bucket()
   @hasher.reseed(@seeds.take_spare())
   @index.rehash(key => @hasher.hash(key))
-  after = @index.largest_bucket()
-  helped = @load().is_well_spread(after, cause)
+  largest = LargestBucket { before, after: @index.largest_bucket() }
+  helped = reseed_helped(cause, @load(), largest.after)
   if not helped { @seeds.count_failure() }
-  :reseeded(@load(), helped, LargestBucket { before, after })
+  @history.record(Decision { cause, load, outcome: :reseeded(@load(), helped, largest) })
 }
 
 fn SturdyMap.diagnosis(self) -> Cause? {
