@@ -74,11 +74,7 @@ pub fn get(map: SturdyMap<Text, Int>, key: Text) -> Int? {
 pub fn write_through_get(edit map: SturdyMap<Text, Int>, key: Text, value: Int) {
   claim map.keys() == old map.keys()
   claim if map.keys().has(key) { map.value_of(key) == value }
-  claim map.obeys_growth_rule(old map) and map.obeys_reseed_limit(old map)
-  claim map.answers_floods(old map) and map.applies_the_right_remedy(old map)
-  claim map.reports_its_remedy(old map) and map.accounts_for_its_remedy(old map)
-  claim map.has_reservation_of(old map) and map.revives_no_seed(old map)
-  claim if (old map).is_in_proportion() { map.is_in_proportion() }
+  claim map.obeys_the_rules(old map, :nothing)
   claim every other: Text {
     other == key or map.value_of(other) == (old map).value_of(other)
   }
@@ -97,16 +93,36 @@ pub fn write_through_get_or_insert(
     comparisons_made() == (old map).comparisons(key)
   }
 
-  claim map.obeys_growth_rule(old map) and map.obeys_reseed_limit(old map)
-  claim map.answers_floods(old map) and map.applies_the_right_remedy(old map)
-  claim map.reports_its_remedy(old map) and map.accounts_for_its_remedy(old map)
-  claim map.has_reservation_of(old map) and map.revives_no_seed(old map)
-  claim if (old map).is_in_proportion() { map.is_in_proportion() }
+  claim map.obeys_the_rules(old map, :nothing)
   claim every other: Text {
     other == key or map.value_of(other) == (old map).value_of(other)
   }
 
   replace(edit map.get_or_insert(key, first), value)
+}
+
+// These two harms are ruled out by the rules, whichever call obeys them.
+
+// A table only grows by itself when it's full, and only shrinks by itself when it loses an entry.
+pub proof fn collisions_never_resize(before: SturdyMap<Text, Int>, after: SturdyMap<Text, Int>) {
+  spec (was, now) = (before.load().buckets, after.load().buckets)
+
+  require after.obeys_the_rules(before, :nothing)
+
+  claim if now > was { now == 2 * was and after.size() > 2 * was }
+  claim if now < was { after.size() < before.size() }
+}
+
+// A new key never leaves a bucket of more than 64 unanswered while a seed could be tried.
+pub proof fn floods_are_answered(before: SturdyMap<Text, Int>, after: SturdyMap<Text, Int>) {
+  spec was = before.reseeding()
+
+  require after.obeys_the_rules(before, :nothing)
+  require after.size() > before.size() and after.has_bucket_above(64)
+  require was.spare_seeds > 0 and was.failures < was.max_failures
+
+  claim after.load().buckets > before.load().buckets
+    or after.reseeding().spare_seeds < was.spare_seeds
 }
 
 // No choice of keys or hashes can leave a table that has grown with more buckets than entries.

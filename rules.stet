@@ -1,192 +1,41 @@
-// The definitions that the claims in sturdymap.stet are written in. They repeat the policy's
-// numbers on purpose, so that a slip in policy.stet can't change both.
+// The rules that every call on a map obeys, and the terms that its claims are written in. They
+// repeat the policy's numbers on purpose, so that a slip in policy.stet can't change both.
 
 part of sturdymap
 
-// What the map holds for a key. proved.stet shows that `get` returns it.
-pub spec fn SturdyMap.value_of(self, key: K) -> V? { @values().get(try @keys().find(key)) }
+// What a call asks for, besides storing or removing an entry.
+pub spec type Request = nothing | room(entries: Int) | new_seed | no_spares
 
-pub spec fn SturdyMap.has_entries_of(self, before: SturdyMap<K, V>) -> Bool {
-  @keys() == before.keys() and identical(@values(), before.values())
+// All the rules on how one call may change a map. A new rule only has to be added here.
+pub spec fn SturdyMap.obeys_the_rules(self, before: SturdyMap<K, V>, request: Request) -> Bool {
+  cause = @cause_since(before, request)
+  @has_right_reservation(before, request)
+    and @has_right_table(before, cause)
+    and @stays_in_proportion(before)
+    and @has_right_seeds(before, request, cause)
+    and @has_right_failures(before, cause)
+    and @revives_no_seed(before)
+    and @reports_its_remedy(before, cause)
+    and @accounts_for_its_remedy(before)
+    and @blames_no_flood_on_chance(before)
 }
 
-// The seed that the map hashes by.
-pub spec fn SturdyMap.seed(self) -> u64 { @hasher.seed }
+// Which remedy is due
 
-pub spec fn SturdyMap.was_given(self, seed: u64) -> Bool { @seeds.was_given(seed) }
-
-// The seed has been discarded or replaced.
-pub spec fn SturdyMap.has_retired(self, seed: u64) -> Bool {
-  @was_given(seed) and not @seeds.spares().has(seed) and seed != @seed()
-}
-
-// A retired seed never comes back.
-pub spec fn SturdyMap.revives_no_seed(self, before: SturdyMap<K, V>) -> Bool {
-  every seed: u64 { not before.has_retired(seed) or @has_retired(seed) }
-}
-
-// The seed, the spare seeds and the failures are as they were.
-pub spec fn SturdyMap.has_seeds_of(self, before: SturdyMap<K, V>) -> Bool {
-  @hasher.seed == before.hasher.seed and identical(@seeds, before.seeds)
-}
-
-pub spec fn SturdyMap.has_reservation_of(self, before: SturdyMap<K, V>) -> Bool {
-  @reservation == before.reservation
-}
-
-// The table is at its floor, or else above it with at most 4 buckets for each entry.
-pub spec fn SturdyMap.is_in_proportion(self) -> Bool {
-  @load().buckets == @reservation.floor or @reservation.floor < @load().buckets <= 4 * @size()
-}
-
-// The table still has this many buckets, unless that would be mostly empty and above the floor.
-// Then its size is the smallest power of two that's at least the entries and the floor.
-pub spec fn SturdyMap.shrank_if_mostly_empty(self, buckets_before: Int) -> Bool {
-  (buckets, floor) = (@load().buckets, @reservation.floor)
-  if buckets_before <= 4 * @size() or buckets_before <= floor { return buckets == buckets_before }
-  buckets.is_power_of_two()
-    and buckets >= max(@size(), floor)
-    and (buckets == floor or buckets / 2 < @size())
-}
-
-// The table has kept its size, unless it would have had more than two entries for each bucket, or
-// it shrank on losing one.
-pub spec fn SturdyMap.obeys_growth_rule(self, before: SturdyMap<K, V>) -> Bool {
-  buckets = before.load().buckets
-  @load().buckets == buckets
-    or (@load().buckets == 2 * buckets and @size() > 2 * buckets)
-    or (@load().buckets < buckets and @size() < before.size())
-}
-
-// A new seed uses up a spare, and is only tried below the limit. It counts as a failure exactly
-// when it leaves the table crowded or one bucket large, and no failure is forgotten. The limit on
-// crowding is lower if a new key set it off.
-pub spec fn SturdyMap.obeys_reseed_limit(self, before: SturdyMap<K, V>) -> Bool {
-  (was, now) = (before.reseeding(), @reseeding())
-  if now.max_failures != was.max_failures { return false }
-  if now.spare_seeds >= was.spare_seeds {
-    return @hasher.seed == before.hasher.seed and now.failures == was.failures
+// Why a call has to apply a remedy, or none if it mustn't.
+spec fn SturdyMap.cause_since(self, before: SturdyMap<K, V>, request: Request) -> Cause? {
+  (buckets, floor) = (before.load().buckets, @reservation.floor)
+  if request is :new_seed { return :requested }
+  if request is :room(_) and buckets < floor { return :reserved }
+  if @key_added_since(before) is some(key) {
+    return cause_of(before.measures_with(key), before.reseeding())
   }
 
-  max_crowded = if @size() > before.size() { 8 + @size() / 32 } else { 16 + @size() / 16 }
-  was.failures < was.max_failures
-    and now.spare_seeds == was.spare_seeds - 1
-    and now.failures == was.failures + Int(@load().crowded > max_crowded or @has_bucket_above(32))
+  may_shrink = request is :room(_) or @size() < before.size()
+  if may_shrink and buckets > 4 * @size() and buckets > floor { :mostly_empty } else { none }
 }
 
-// A call that leaves a bucket above 64 records nothing as chance. If it added a key while a seed
-// could be tried, it has grown the table or tried that seed.
-pub spec fn SturdyMap.answers_floods(self, before: SturdyMap<K, V>) -> Bool {
-  if not @has_bucket_above(64) { return true }
-  was = before.reseeding()
-  had_to_act = @size() > before.size() and was.spare_seeds > 0 and was.failures < was.max_failures
-  acted = @load().buckets > before.load().buckets or @reseeding().spare_seeds < was.spare_seeds
-  (acted or not had_to_act) and @history.has_nothing_new_on(:chance, before.history)
-}
-
-// A new key makes the table grow exactly when it's full, and brings in the oldest spare seed
-// exactly when the seed is the suspect. A removal shrinks it exactly when it's mostly empty and
-// above its floor. Besides `reserve` and `change_seed`, no other call does any of those.
-pub spec fn SturdyMap.applies_the_right_remedy(self, before: SturdyMap<K, V>) -> Bool {
-  if @size() < before.size() {
-    return @shrank_if_mostly_empty(before.load().buckets) and @has_seeds_of(before)
-  }
-
-  cause = if @key_added_since(before) is some(key) {
-    cause_of(before.measures_with(key), before.reseeding())
-  } else {
-    none
-  }
-
-  @load().buckets == before.load().buckets * (if cause == :full_table { 2 } else { 1 })
-    and if cause == :unlucky_seed {
-      before.seeds.spares() == [@hasher.seed] + @seeds.spares()
-    } else {
-      @hasher.seed == before.hasher.seed and before.seeds.spares().is_prefix_of(@seeds.spares())
-    }
-}
-
-// A call that resized the table, reseeded it or made a tree has said so in the report, with the
-// cause and the counts that it went by. Nothing else changes the report's history.
-pub spec fn SturdyMap.reports_its_remedy(self, before: SturdyMap<K, V>) -> Bool {
-  resized = @load().buckets != before.load().buckets
-  reseeded = @reseeding().spare_seeds < before.reseeding().spare_seeds
-  new_trees = @index.tree_count() - before.index.tree_count()
-  if not resized and not reseeded and new_trees <= 0 { return @history == before.history }
-
-  key = @key_added_since(before)
-    else return if resized {
-      not reseeded and @reports_resize(before)
-    } else {
-      reseeded and @reports_change_of_seed(before)
-    }
-
-  measures = before.measures_with(key)
-  cause = cause_of(measures, before.reseeding()) else return false
-  crowded = Size.of(measures.crowded) else return false
-  load = Load { entries: @size(), buckets: before.load().buckets, crowded }
-  if not resized and not reseeded {
-    return new_trees == 1 and @history.has_counted_tree(cause, load, before.history)
-  }
-
-  outcome = @history.decisions.last()?.outcome else return false
-  @history.has_added(Decision { cause, load, outcome }, before.history) and match outcome {
-    :grew(after) => @load().buckets > before.load().buckets and after == @load()
-    :reseeded(after, helped, largest) => reseeded
-      and after == @load()
-      and helped == (@reseeding().failures == before.reseeding().failures)
-      and before.has_largest_bucket_with(key, largest.before)
-      and @has_largest_bucket(largest.after)
-    :treeified(_) | :shrank(_) => false
-  }
-}
-
-// The line for a resize that no new key set off. `remove` says how crowded it left the table.
-spec fn SturdyMap.reports_resize(self, before: SturdyMap<K, V>) -> Bool {
-  line = @history.decisions.last() else return false
-  @history.has_added(line, before.history)
-    and line.load.entries == @size()
-    and line.load.buckets == before.load().buckets
-    and (@size() < before.size() or line.load.crowded == before.load().crowded)
-    and if @load().buckets > before.load().buckets {
-      line.cause == :reserved and line.outcome == :grew(@load())
-    } else {
-      line.cause == :mostly_empty and line.outcome == :shrank(@load())
-    }
-}
-
-// The line for a reseed that no new key set off.
-spec fn SturdyMap.reports_change_of_seed(self, before: SturdyMap<K, V>) -> Bool {
-  line = @history.decisions.last() else return false
-  :reseeded(after, helped, largest) = line.outcome else return false
-  @history.has_added(line, before.history)
-    and line.cause == :requested
-    and line.load == before.load()
-    and after == @load()
-    and helped == (@reseeding().failures == before.reseeding().failures)
-    and before.has_largest_bucket(largest.before)
-    and @has_largest_bucket(largest.after)
-}
-
-// Whichever lines have dropped out, the totals and the lines together count just what the call did.
-pub spec fn SturdyMap.accounts_for_its_remedy(self, before: SturdyMap<K, V>) -> Bool {
-  (was, now) = (before.history, @history)
-  new_buckets = @load().buckets - before.load().buckets
-  reseeds = max(before.reseeding().spare_seeds - @reseeding().spare_seeds, 0)
-  failures = @reseeding().failures - before.reseeding().failures
-  new_trees = max(@index.tree_count() - before.index.tree_count(), 0)
-  now.total(:growth) == was.total(:growth) + Int(new_buckets > 0)
-    and now.total(:shrink) == was.total(:shrink) + Int(new_buckets < 0)
-    and now.total(:failed_reseed) == was.total(:failed_reseed) + failures
-    and now.total(:helpful_reseed) == was.total(:helpful_reseed) + reseeds - failures
-    and now.total(:tree)
-      == was.total(:tree) + (if new_buckets == 0 and reseeds == 0 { new_trees } else { 0 })
-}
-
-// What a diagnosis goes by.
-pub spec data Measures { entries: Int, buckets: Int, crowded: Int, is_flooded: Bool }
-
-// The table in README.md.
+// The table in README.md's "How it decides".
 pub spec fn cause_of(measures: Measures, seeds: Reseeding) -> Cause? {
   Measures { entries, buckets, crowded, is_flooded } = measures
   if entries > 2 * buckets { return :full_table }
@@ -196,6 +45,207 @@ pub spec fn cause_of(measures: Measures, seeds: Reseeding) -> Cause? {
   if seeds.failures == seeds.max_failures and seeds.failures >= 1 { return :weak_hash }
   :undetermined
 }
+
+spec fn calls_for_reseed(cause: Cause?) -> Bool { cause == :unlucky_seed or cause == :requested }
+
+// The rules on the table's size
+
+// The reservation only changes on request.
+spec fn SturdyMap.has_right_reservation(self, before: SturdyMap<K, V>, request: Request) -> Bool {
+  if request is :room(entries) { return @reservation.entries == entries }
+  @reservation == before.reservation
+}
+
+// Three causes resize the table, and no other does. Unless it's rebuilt, it measures just what a
+// new key made it.
+spec fn SturdyMap.has_right_table(self, before: SturdyMap<K, V>, cause: Cause?) -> Bool {
+  (was, now) = (before.load().buckets, @load().buckets)
+  if cause == :full_table { return now == 2 * was }
+  if cause == :reserved { return now == @reservation.floor }
+  if cause == :mostly_empty { return @has_smallest_table() }
+  if not calls_for_reseed(cause) and @key_added_since(before) is some(key) {
+    return @measures() == before.measures_with(key)
+  }
+
+  now == was
+}
+
+// However large the map once was, its table doesn't outlast its entries.
+spec fn SturdyMap.stays_in_proportion(self, before: SturdyMap<K, V>) -> Bool {
+  not before.is_in_proportion() or @is_in_proportion()
+}
+
+// The rules on seeds
+
+// A reseed takes the oldest spare seed. Otherwise the seed stays, and the spares only go on
+// request.
+spec fn SturdyMap.has_right_seeds(
+  self,
+  before: SturdyMap<K, V>,
+  request: Request,
+  cause: Cause?,
+) -> Bool {
+  (was, now) = (before.seeds.spares(), @seeds.spares())
+  if calls_for_reseed(cause) { return was == [@seed()] + now }
+  @seed() == before.seed() and if request is :no_spares { now == [] } else { was.is_prefix_of(now) }
+}
+
+// A reseed is only tried below the limit on failures. It counts as one exactly when it leaves too
+// many entries crowded or one bucket large, and no failure is forgotten.
+spec fn SturdyMap.has_right_failures(self, before: SturdyMap<K, V>, cause: Cause?) -> Bool {
+  (was, now) = (before.reseeding(), @reseeding())
+  if now.max_failures != was.max_failures { return false }
+  if not calls_for_reseed(cause) { return now.failures == was.failures }
+
+  max_crowded = if cause == :requested { 16 + @size() / 16 } else { 8 + @size() / 32 }
+  failed = @load().crowded > max_crowded or @has_bucket_above(32)
+  was.failures < was.max_failures and now.failures == was.failures + Int(failed)
+}
+
+// A retired seed never comes back.
+spec fn SturdyMap.revives_no_seed(self, before: SturdyMap<K, V>) -> Bool {
+  every seed: u64 { not before.has_retired(seed) or @has_retired(seed) }
+}
+
+// The rules on the report
+
+// A call that rebuilt the table or made a tree has said so, with the cause and the counts that it
+// went by. Nothing else changes the history.
+spec fn SturdyMap.reports_its_remedy(self, before: SturdyMap<K, V>, due: Cause?) -> Bool {
+  if not @was_rebuilt_since(before) and @trees_made_since(before) == 0 {
+    return @history == before.history
+  }
+
+  cause = due else return false
+  if not @was_rebuilt_since(before) {
+    return @trees_made_since(before) == 1
+      and @history.has_counted_tree(cause, @load(), before.history)
+  }
+
+  line = @history.decisions.last() else return false
+  @history.has_added(line, before.history)
+    and line.cause == cause
+    and @was_rebuilt_at(line.load, before)
+    and @was_rebuilt_with(line.outcome, before)
+}
+
+// This was the load just before the rebuild. `remove` claims for itself how many entries it left
+// crowded, since that depends on its key.
+spec fn SturdyMap.was_rebuilt_at(self, load: Load, before: SturdyMap<K, V>) -> Bool {
+  load.entries == @size()
+    and load.buckets == before.load().buckets
+    and if @key_added_since(before) is some(key) {
+      load.crowded == before.measures_with(key).crowded
+    } else {
+      @size() < before.size() or load.crowded == before.load().crowded
+    }
+}
+
+// This is what came of the rebuild.
+spec fn SturdyMap.was_rebuilt_with(self, outcome: Outcome, before: SturdyMap<K, V>) -> Bool {
+  match outcome {
+    :grew(after) => after == @load() and after.buckets > before.load().buckets
+    :shrank(after) => after == @load() and after.buckets < before.load().buckets
+    :reseeded(after, helped, largest) => after == @load()
+      and @seed() != before.seed()
+      and helped == (@reseeding().failures == before.reseeding().failures)
+      and before.has_largest_bucket(largest.before, new_key: @key_added_since(before))
+      and @has_largest_bucket(largest.after, new_key: none)
+    :treeified(_) => false
+  }
+}
+
+// Whichever lines have dropped out, the totals and the lines together count just what the call did.
+spec fn SturdyMap.accounts_for_its_remedy(self, before: SturdyMap<K, V>) -> Bool {
+  (was, now) = (before.history, @history)
+  new_buckets = @load().buckets - before.load().buckets
+  reseeds = Int(@seed() != before.seed())
+  failures = @reseeding().failures - before.reseeding().failures
+  trees = if @was_rebuilt_since(before) { 0 } else { @trees_made_since(before) }
+  now.total(:growth) == was.total(:growth) + Int(new_buckets > 0)
+    and now.total(:shrink) == was.total(:shrink) + Int(new_buckets < 0)
+    and now.total(:failed_reseed) == was.total(:failed_reseed) + failures
+    and now.total(:helpful_reseed) == was.total(:helpful_reseed) + reseeds - failures
+    and now.total(:tree) == was.total(:tree) + trees
+}
+
+// A call that leaves a bucket of more than 64 records nothing as chance.
+spec fn SturdyMap.blames_no_flood_on_chance(self, before: SturdyMap<K, V>) -> Bool {
+  not @has_bucket_above(64) or @history.has_nothing_new_on(:chance, before.history)
+}
+
+// What each function that rebuilds the table claims, so that its callers keep those three rules.
+spec fn SturdyMap.has_recorded_rebuild(self, before: SturdyMap<K, V>, cause: Cause) -> Bool {
+  @reports_its_remedy(before, cause)
+    and @accounts_for_its_remedy(before)
+    and @history.has_nothing_new_on(:chance, before.history)
+}
+
+// Terms for entries and seeds
+
+// What the map holds for a key. proved.stet shows that `get` returns it.
+pub spec fn SturdyMap.value_of(self, key: K) -> V? { @values().get(try @keys().find(key)) }
+
+pub spec fn SturdyMap.has_entries_of(self, before: SturdyMap<K, V>) -> Bool {
+  @keys() == before.keys() and identical(@values(), before.values())
+}
+
+spec fn SturdyMap.key_added_since(self, before: SturdyMap<K, V>) -> K? {
+  @keys().get(before.size())
+}
+
+// The seed that's in use.
+pub spec fn SturdyMap.seed(self) -> u64 { @hasher.seed }
+
+pub spec fn SturdyMap.was_given(self, seed: u64) -> Bool { @seeds.was_given(seed) }
+
+// The seed has been discarded or replaced.
+pub spec fn SturdyMap.has_retired(self, seed: u64) -> Bool {
+  @was_given(seed) and not @seeds.spares().has(seed) and seed != @seed()
+}
+
+// The seed, the spare seeds and the failures are as they were.
+pub spec fn SturdyMap.has_seeds_of(self, before: SturdyMap<K, V>) -> Bool {
+  @seed() == before.seed() and identical(@seeds, before.seeds)
+}
+
+// Terms for the table
+
+// The table is at its floor, or else above it with at most 4 buckets for each entry.
+pub spec fn SturdyMap.is_in_proportion(self) -> Bool {
+  @load().buckets == @reservation.floor or @reservation.floor < @load().buckets <= 4 * @size()
+}
+
+// The table's size is the smallest power of two that's at least the entries and the floor.
+spec fn SturdyMap.has_smallest_table(self) -> Bool {
+  (buckets, floor) = (@load().buckets, @reservation.floor)
+  buckets.is_power_of_two()
+    and buckets >= max(@size(), floor)
+    and (buckets == floor or buckets / 2 < @size())
+}
+
+spec fn SturdyMap.was_rebuilt_since(self, before: SturdyMap<K, V>) -> Bool {
+  @load().buckets != before.load().buckets or @seed() != before.seed()
+}
+
+spec fn SturdyMap.trees_made_since(self, before: SturdyMap<K, V>) -> Int {
+  max(@index.tree_count() - before.index.tree_count(), 0)
+}
+
+// The maps have the same counts, history and buckets. Their seeds, keys and values may differ.
+pub spec fn SturdyMap.has_shape_of(self, other: SturdyMap<K, V>) -> Bool {
+  @size() == other.size()
+    and @reseeding() == other.reseeding()
+    and @reservation == other.reservation
+    and @history == other.history
+    and identical(@index.groups, other.index.groups)
+    and identical(@index.spills, other.index.spills)
+}
+
+// Terms for crowding
+
+// What a diagnosis goes by.
+pub spec data Measures { entries: Int, buckets: Int, crowded: Int, is_flooded: Bool }
 
 pub spec fn SturdyMap.measures(self) -> Measures {
   Load { entries, buckets, crowded } = @load()
@@ -223,38 +273,15 @@ spec fn SturdyMap.bucket_size_of(self, key: K) -> Int {
   @index.bucket_size_at(@index.home(@hasher.hash(key)))
 }
 
-spec fn SturdyMap.key_added_since(self, before: SturdyMap<K, V>) -> K? {
-  @keys().get(before.size())
-}
-
-// The table isn't full, and its crowding is slight both in total and in each bucket.
-pub spec fn SturdyMap.may_be_chance(self) -> Bool {
-  @size() <= 2 * @load().buckets
-    and 0 < @load().crowded <= 16 + @size() / 16
-    and not @has_bucket_above(64)
-}
-
 pub spec fn SturdyMap.has_bucket_above(self, limit: Int) -> Bool {
   opaque
   @index.has_bucket_above(limit)
 }
 
-spec fn SturdyMap.has_largest_bucket(self, size: Int) -> Bool {
-  @has_bucket_above(size - 1) and not @has_bucket_above(size)
-}
-
-spec fn SturdyMap.has_largest_bucket_with(self, key: K, size: Int) -> Bool {
+// The largest bucket has this size, once the new key, if there is one, has joined its own.
+spec fn SturdyMap.has_largest_bucket(self, size: Int, new_key: K?) -> Bool {
+  if @has_bucket_above(size) { return false }
+  key = new_key else return @has_bucket_above(size - 1)
   joined = @bucket_size_of(key) + 1
-  not @has_bucket_above(size)
-    and (size == joined or (size > joined and @has_bucket_above(size - 1)))
-}
-
-// The maps have the same counts, history and buckets. Their seeds, keys and values may differ.
-pub spec fn SturdyMap.has_shape_of(self, other: SturdyMap<K, V>) -> Bool {
-  @size() == other.size()
-    and @reseeding() == other.reseeding()
-    and @has_reservation_of(other)
-    and @history == other.history
-    and identical(@index.groups, other.index.groups)
-    and identical(@index.spills, other.index.spills)
+  size == joined or (size > joined and @has_bucket_above(size - 1))
 }

@@ -55,22 +55,10 @@ pub type SturdyMap<K: Key + Ordered + Owned, V: Owned> {
   claim every position, key in @index.keys { @index.hashes.get(position) == @hasher.hash(key) }
   claim @seeds.reseeding().failures <= @seeds.reseeding().max_failures
   claim @seeds.was_given(@hasher.seed) and not @seeds.spares().has(@hasher.seed)
-  // proved.stet claims the same of `get` and `get_or_insert`, here and below.
-  claim every pub method except [get, get_or_insert] { @revives_no_seed(old self) }
-  // These take a lost spare for a reseed, so `discard_spare_seeds` claims instead that nothing else
-  // changes.
-  claim every pub method except [get, get_or_insert, discard_spare_seeds] {
-    @obeys_reseed_limit(old self)
-      and @answers_floods(old self)
-      and @reports_its_remedy(old self)
-      and @accounts_for_its_remedy(old self)
-      and if (old self).is_in_proportion() { @is_in_proportion() }
-  }
-  // `reserve` and `change_seed` have their own claims on the table's size and the seeds.
-  claim every pub method except [get, get_or_insert, discard_spare_seeds, reserve, change_seed] {
-    @has_reservation_of(old self)
-      and @obeys_growth_rule(old self)
-      and @applies_the_right_remedy(old self)
+  // The three calls that make a request each claim the same rules for it. `get` and `get_or_insert`
+  // lend a place, so proved.stet does that for them.
+  claim every pub method except [get, get_or_insert, discard_spare_seeds, change_seed, reserve] {
+    @obeys_the_rules(old self, :nothing)
   }
 
 // Makes an empty map that hashes its keys by `hash(key, seed)`. Seeds should be random and secret.
@@ -109,6 +97,7 @@ pub fn SturdyMap.add_seed(edit self, seed: u64) fails RepeatedSeed {
 // Discards every spare seed without trying it, for when they may have leaked. `add_seed` still
 // refuses them as repeats.
 pub fn SturdyMap.discard_spare_seeds(edit self) {
+  claim @obeys_the_rules(old self, :no_spares)
   claim identical(self, SturdyMap { ..old self, seeds: @seeds })
   claim @reseeding() == Reseeding { ..old @reseeding(), spare_seeds: 0 }
   claim every seed: u64 { @was_given(seed) == (old self).was_given(seed) }
@@ -124,10 +113,8 @@ pub fn SturdyMap.change_seed(edit self) fails CannotChangeSeed {
   spec was = old @reseeding()
 
   claim fails == (was.spare_seeds == 0 or was.failures == was.max_failures)
-  claim if fails { identical(self, old self) }
-  claim @has_entries_of(old self) and @has_reservation_of(old self)
-  claim @load().buckets == old @load().buckets
-  claim if succeeds { old @seeds.spares() == [@hasher.seed] + @seeds.spares() }
+  claim if fails { identical(self, old self) } else { @obeys_the_rules(old self, :new_seed) }
+  claim @has_entries_of(old self)
 
   // Crowding that the report puts down to chance costs no failure, unless one bucket is large.
   claim if @load().crowded <= 16 + @size() / 16 and not @has_bucket_above(32) {
@@ -142,19 +129,9 @@ pub fn SturdyMap.change_seed(edit self) fails CannotChangeSeed {
 // grow until it has more, and never shrinks below the size that they need. A copy of the map
 // keeps the reservation, but has to call this again to get its room for keys and values.
 pub fn SturdyMap.reserve(edit self, entries: Int) fails InvalidReservation {
-  spec buckets = old @load().buckets
-
   claim fails == (entries < 0 or entries > 1 << 32)
-  claim if fails { identical(self, old self) }
+  claim if fails { identical(self, old self) } else { @obeys_the_rules(old self, :room(entries)) }
   claim @has_entries_of(old self) and @has_seeds_of(old self)
-  claim if succeeds {
-    @reservation.entries == entries
-      and if buckets < @reservation.floor {
-        @load().buckets == @reservation.floor
-      } else {
-        @shrank_if_mostly_empty(buckets)
-      }
-  }
 
   wanted = Reservation.new(entries)
   if @load().buckets < wanted.floor { @grow_to(wanted.floor, :reserved) }
@@ -278,8 +255,7 @@ pub fn SturdyMap.health(self) -> Health {
     and not @index.is_searched_within(result.max_comparisons - 1)
   claim result.trees == @index.spills.count(each => each.bucket.size() > 8)
   claim result.diagnosis == cause_of(@measures(), @reseeding())
-  claim (result.diagnosis == :chance) == @may_be_chance()
-  claim if @has_bucket_above(64) { result.diagnosis is not none }
+  claim if @has_bucket_above(64) { result.diagnosis is some(cause) and cause != :chance }
 
   Health {
     load: @load(),
@@ -307,9 +283,7 @@ inline fn SturdyMap.position_of(self, key: K, hash: Hash) -> Position? {
 fn SturdyMap.add(edit self, take key: K, hash: Hash, take value: V) {
   proved require hash == @hasher.hash(key) and not @keys().has(key)
   claim @keys() == old @keys() + [old key] and identical(@values(), old @values() + [old value])
-  claim @obeys_growth_rule(old self) and @obeys_reseed_limit(old self) and @answers_floods(old self)
-  claim @applies_the_right_remedy(old self) and @reports_its_remedy(old self)
-  claim @accounts_for_its_remedy(old self) and @revives_no_seed(old self)
+  claim @obeys_the_rules(old self, :nothing)
 
   spec before = self
   spec measured = @measures_with(key)
@@ -349,7 +323,9 @@ inline fn SturdyMap.should_shrink(self) -> Bool {
 
 fn SturdyMap.grow_to(edit self, buckets: Size, cause: Cause) {
   proved require @load().buckets < buckets < 1 << 32 and buckets % 4 == 0
-  claim @has_entries_of(old self)
+  proved require cause != :chance
+  claim @has_entries_of(old self) and @has_seeds_of(old self) and @load().buckets == buckets
+  claim @has_recorded_rebuild(old self, cause)
 
   load = @load()
   @index.resize(buckets)
@@ -358,10 +334,9 @@ fn SturdyMap.grow_to(edit self, buckets: Size, cause: Cause) {
 
 fn SturdyMap.shrink(edit self) {
   proved require @should_shrink()
-  claim @has_entries_of(old self) and @shrank_if_mostly_empty(old @load().buckets)
+  claim @has_entries_of(old self) and @has_smallest_table()
   claim @load().buckets < old @load().buckets and @is_in_proportion()
-  claim @accounts_for_its_remedy(old self) and @history.has_nothing_new_on(:chance, old @history)
-  claim @reports_resize(old self)
+  claim @has_recorded_rebuild(old self, :mostly_empty)
 
   load = @load()
   @index.resize(max(table_of_at_least(load.entries), @reservation.floor))
@@ -372,11 +347,11 @@ fn SturdyMap.shrink(edit self) {
 
 // A seed that doesn't help is still kept, since the old one may be known to an attacker.
 fn SturdyMap.reseed(edit self, cause: Cause) {
-  proved require @reseeding().refusal() is none
-  claim @has_entries_of(old self)
-  claim @history.decisions.last()?.outcome is some(:reseeded(_, _, largest))
-    and (old self).has_largest_bucket(largest.before)
-    and @has_largest_bucket(largest.after)
+  proved require @reseeding().refusal() is none and calls_for_reseed(cause)
+  claim @has_entries_of(old self) and @load().buckets == old @load().buckets
+  claim @has_right_seeds(old self, :nothing, cause) and @has_right_failures(old self, cause)
+  claim @revives_no_seed(old self) and @seed() != old @seed()
+  claim @has_recorded_rebuild(old self, cause)
 
   load = @load()
   before = @index.largest_bucket()
