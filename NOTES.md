@@ -21,7 +21,7 @@ None.
 ## Other rules
 - A lower reservation only gives memory back if it makes the table shrink.
 - A tree becomes a flat bucket again as soon as it's down to 8 entries. That isn't a remedy, so the report doesn't list it.
-- A seed that's added to a crowded map stays spare until a new key finds the seed suspect. A key that fills the table only makes it grow, so the seed then waits for the next.
+- Adding a seed to a crowded map doesn't make it reseed. Only a new key does, and each key sets off at most one remedy, so after one that fills the table the seed is still spare.
 - A seed that fails to help stays in use, since the one before it may have leaked.
 - The diagnosis goes by the spares that there are now, so discarding them turns `unlucky_seed` into `undetermined`.
 - The map mixes its seed into every hash, so a function that ignores its seed is only weak where it gives keys the very same hash.

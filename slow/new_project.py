@@ -20,13 +20,17 @@ def run(*command):
     return output.stdout
 
 
+def readme_block(language):
+    """Returns README.md's first block in this language."""
+    return re.search(f"```{language}\n(.*?)```", (PACKAGE / "README.md").read_text(), re.DOTALL)[1]
+
+
 @contextlib.contextmanager
 def new_project(first_lines=""):
-    example = re.search(r"```stet\n(.*?)```", (PACKAGE / "README.md").read_text(), re.DOTALL)[1]
     with tempfile.TemporaryDirectory() as folder:
         os.environ["STET_CACHE"] = f"{folder}/cache"
         run("stet", "new", f"{folder}/visits", "tool", "empty")
         os.chdir(f"{folder}/visits")
         run("stet", "add", PACKAGE, "local/sturdymap")
-        pathlib.Path("src/main.stet").write_text(first_lines + example)
+        pathlib.Path("src/main.stet").write_text(first_lines + readme_block("stet"))
         yield
