@@ -179,6 +179,7 @@ pub fn SturdyMap.put(edit self, take key: K, take value: V) -> V? {
   }
 
   claim @size() == old @size() + Int(result is none)
+  claim if @seed() == old @seed() { @has_seeds_of(old self) }
   claim if result is not none { comparisons_made() == (old self).comparisons(old key) }
 
   hash = @hasher.hash(key)
@@ -284,6 +285,7 @@ fn SturdyMap.add(edit self, take key: K, hash: Hash, take value: V) {
   proved require hash == @hasher.hash(key) and not @keys().has(key)
   claim @keys() == old @keys() + [old key] and identical(@values(), old @values() + [old value])
   claim @obeys_the_rules(old self, :nothing)
+  claim if @seed() == old @seed() { @has_seeds_of(old self) }
 
   spec before = self
   spec measured = @measures_with(key)

@@ -717,6 +717,7 @@ proof fn has_bucket_above_by_size<K: Key + Ordered + Owned>(index: KeyIndex<K>) 
     index.has_bucket_above(limit) == any home: Home { index.bucket_size_at(home) > limit }
   }
 
+  // Each spill and each lane is the bucket at some home.
   prove every spill in index.spills { index.bucket_size_at(spill.home) == spill.bucket.size() }
   prove every at, group in index.groups {
     every lane: Lane {
