@@ -36,7 +36,7 @@ ann came 2 times
 2 entries in 4 buckets, 0 crowded
 ```
 
-Your first `stet release` proves the package's claims again for each type of map that you use, which takes a minute or more.
+Your first `stet release` proves the package's claims again for each type of map that you use, which can take a minute or more.
 
 ## Using the map
 
@@ -195,7 +195,7 @@ Callers import sturdymap.stet. The rules that its claims name are in rules.stet,
 | tests/ | These tests see only what a user does. They compare the map with the built-in Map and with a plain model, and share the helpers in tests/helpers/. |
 | NAME.tests beside NAME.stet | These tests need that module's private parts. |
 | test/ | These scripts measure comparisons and memory, run a million keys, and check that every loop is seen to end. |
-| slow/ | These scripts add the package to a new project, where they run `stet prove deps` and release the first program above. Each takes a minute or more. |
+| slow/ | These scripts add the package to a new project, where they run `stet prove deps` and release the first program above. Each can take minutes. |
 | bench/ | These programs time single calls, a service's traffic, and maps that fill and empty. Build one with `stet build`. |
 
 A change has to pass `stet prove --thorough`, and then `stet test --thorough --scripts`. Those use the saved proofs in proofs/found/, which a user doesn't get, so run both slow/prove_deps.py and slow/must_terminate.py after changing the code or its claims.
